@@ -1,0 +1,14 @@
+// Helpers that the tests of several modules share.
+import ./geometry { Point, Segment }
+
+pub fn segment(from_x: Int, from_y: Int, to_x: Int, to_y: Int) -> Segment {
+  Segment { from: Point { x: from_x, y: from_y }, to: Point { x: to_x, y: to_y } }
+}
+
+// Reads a list such as "0,0 2,0 2,2".
+pub fn points(text: Str) -> List<Point> {
+  text.words().map(word => {
+    [x, y] = word.split(',').filter_map(number => number.to_int()) else panic("not a point")
+    Point { x, y }
+  })
+}

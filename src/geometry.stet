@@ -1,0 +1,68 @@
+// Exact geometry on graph paper. x counts squares from the left, and y counts them from the top.
+
+// The limit keeps every product of two coordinates far inside an Int.
+pub const max_coordinate = 1_000_000
+
+pub type Coordinate = Int where 0 <= it <= max_coordinate
+
+// Points are ordered by x and then y, which also puts the points of any one line in order.
+pub data Point { x: Coordinate, y: Coordinate }
+
+pub Point is Ordered
+
+pub Point is Shown {
+  fn text(self) -> Text { "{@x},{@y}" }
+}
+
+pub data Segment { from: Point, to: Point }
+
+pub Segment is Shown {
+  fn text(self) -> Text { "{@from} to {@to}" }
+}
+
+// An endless line. Segments have equal Lines exactly when they lie along the same one.
+pub data Line { step_x: Int, step_y: Int, offset: Int }
+
+// This is positive if the point is to the right of someone who walks along the segment, negative if
+// it's to their left, and zero if it's in line.
+pub fn Segment.side_of(self, point: Point) -> Int {
+  (@to.x - @from.x) * (point.y - @from.y) - (@to.y - @from.y) * (point.x - @from.x)
+}
+
+pub fn Segment.reversed(self) -> Segment { Segment { from: @to, to: @from } }
+
+pub fn Segment.is_ascending(self) -> Bool { @from < @to }
+
+pub fn Segment.ascending(self) -> Segment {
+  if @is_ascending() { self } else { @reversed() }
+}
+
+pub fn Segment.line(self) -> Line {
+  require @from != @to
+
+  Segment { from, to } = @ascending()
+  steps = (to.x - from.x).gcd(to.y - from.y)
+  step_x = (to.x - from.x) / steps
+  step_y = (to.y - from.y) / steps
+  Line { step_x, step_y, offset: step_x * from.y - step_y * from.x }
+}
+
+// The ends count as part of the segment.
+pub fn Segment.has(self, point: Point) -> Bool {
+  @side_of(point) == 0
+    and min(@from.x, @to.x) <= point.x <= max(@from.x, @to.x)
+    and min(@from.y, @to.y) <= point.y <= max(@from.y, @to.y)
+}
+
+// Returns true if the segments have any point in common.
+pub fn Segment.touches(self, other: Segment) -> Bool {
+  (@separates(other.from, other.to) and other.separates(@from, @to))
+    or @has(other.from)
+    or @has(other.to)
+    or other.has(@from)
+    or other.has(@to)
+}
+
+fn Segment.separates(self, first: Point, second: Point) -> Bool {
+  @side_of(first).sign() * @side_of(second).sign() < 0
+}

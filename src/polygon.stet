@@ -1,0 +1,69 @@
+// The outline of one patch.
+import ./geometry { Point, Segment }
+
+// The outline never touches itself. It runs clockwise, so that the inside is to the right of every
+// side, and it turns at every corner.
+pub type Polygon { pub readonly corners: List<Point> }
+
+pub table ShapeError | message: Str {
+  too_few_corners    | "needs at least three corners"
+  touches_itself     | "has an outline that crosses or touches itself"
+}
+
+// The points may go round either way. They may repeat the first point at the end, and may include
+// points in the middle of a side.
+pub fn Polygon.new(points: [Point]) -> Polygon {
+  var distinct = copy points
+  distinct.dedup()
+  if distinct.size > 1 and distinct.first() == distinct.last() { _ = distinct.pop() }
+
+  var corners = List<Point>()
+  for index, point in distinct {
+    if not shortcut_past(distinct, index).has(point) { corners.push(point) }
+  }
+
+  if corners.size < 3 { fail ShapeError.too_few_corners }
+  if touches_itself(corners) { fail ShapeError.touches_itself }
+  if signed_double_area(corners) < 0 { corners.reverse() }
+  Polygon { corners }
+}
+
+pub fn Polygon.sides(self) -> List<Segment> { sides_of(@corners) }
+
+// Twice the area is always a whole number.
+pub fn Polygon.double_area(self) -> Int { signed_double_area(@corners) }
+
+fn sides_of(corners: [Point]) -> List<Segment> {
+  List.filled_by(corners.size, index => Segment {
+    from: corners[index],
+    to: corners[(index + 1) % corners.size],
+  })
+}
+
+// Returns the segment from the corner before this one to the corner after it.
+fn shortcut_past(corners: [Point], index: Int) -> Segment {
+  Segment {
+    from: corners[(index - 1).floor_mod(corners.size)],
+    to: corners[(index + 1) % corners.size],
+  }
+}
+
+fn touches_itself(corners: [Point]) -> Bool {
+  sides = sides_of(corners)
+  for index, side in sides {
+    // Neighboring sides share a corner, and only touch elsewhere if the outline doubles back.
+    if shortcut_past(corners, index).side_of(side.from) == 0 { return true }
+
+    end = if index == 0 { sides.size - 1 } else { sides.size }
+    for other in index + 2..end {
+      if side.touches(sides[other]) { return true }
+    }
+  }
+
+  false
+}
+
+// This is the shoelace formula, which is positive for a clockwise outline.
+fn signed_double_area(corners: [Point]) -> Int {
+  sides_of(corners).sum(side => side.from.x * side.to.y - side.to.x * side.from.y)
+}
