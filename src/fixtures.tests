@@ -1,5 +1,7 @@
 // Helpers that the tests of several modules share.
+import ./block { Patch }
 import ./geometry { Point, Segment }
+import ./polygon { Polygon }
 
 pub fn segment(from_x: Int, from_y: Int, to_x: Int, to_y: Int) -> Segment {
   Segment { from: Point { x: from_x, y: from_y }, to: Point { x: to_x, y: to_y } }
@@ -10,5 +12,13 @@ pub fn points(text: Str) -> List<Point> {
   text.words().map(word => {
     [x, y] = word.split(',').filter_map(number => number.to_int()) else panic("not a point")
     Point { x, y }
+  })
+}
+
+// The patches are named p0, p1 and so on.
+pub fn patches_of(outlines: [Str]) -> List<Patch> {
+  List.filled_by(outlines.size, id => Patch {
+    name: "p{id}",
+    outline: Polygon.new(points(outlines[id])),
   })
 }
