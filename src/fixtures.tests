@@ -1,5 +1,5 @@
 // Helpers that the tests of several modules share.
-import ./block { Patch }
+import ./block { Block, Patch }
 import ./geometry { Point, Segment }
 import ./polygon { Polygon }
 
@@ -21,4 +21,11 @@ pub fn patches_of(outlines: [Str]) -> List<Patch> {
     name: "p{id}",
     outline: Polygon.new(points(outlines[id])),
   })
+}
+
+// p0 p1
+// p2 p3
+pub fn four_patch() -> Block {
+  outlines = ["0,0 1,0 1,1 0,1", "1,0 2,0 2,1 1,1", "0,1 1,1 1,2 0,2", "1,1 2,1 2,2 1,2"]
+  Block.new(2, 2, patches_of(outlines))
 }

@@ -1,0 +1,140 @@
+// A sewing order, and the check that decides whether one is right. The search only proposes an
+// order. The check works from the patches' outlines, and not from the borders that the search uses.
+import ./block { Block, PatchId }
+import ./geometry { Point, Segment }
+import ./polygon { Polygon }
+
+part proofs/plan
+
+// Patches that are sewn onto one paper, in order. `seams[i]` adds `patches[i + 1]`, which is to the
+// right of it.
+pub data Section { patches: List<PatchId>, seams: List<Segment> }
+  where patches.size == seams.size + 1
+
+// Joins the piece that's made of sections `start..middle` to the one that's made of `middle..end`,
+// which is to the right of the seam.
+pub data Join { start: Size, middle: Size, end: Size, seam: Segment } where start < middle < end
+
+pub type Plan { pub readonly sections: List<Section>, pub readonly joins: List<Join> }
+
+// This is the only way to make a Plan. It returns none if the order can't be sewn.
+pub fn Plan.checked(block: Block, sections: [Section], joins: [Join]) -> Plan? {
+  claim if result is some(plan) { plan.sections == sections and plan.joins == joins }
+
+  // Every patch is sewn in exactly once.
+  claim if result is not none {
+    patches_in(sections).size == block.patches.size
+      and every id in 0..block.patches.size { patches_in(sections).count_of(id) == 1 }
+  }
+
+  // Every step is one straight seam that's the whole border of its two pieces.
+  claim if result is not none {
+    (every section in sections { has_right_seams(block, section) })
+      and every join in joins { has_right_seam(block, sections, join) }
+  }
+
+  claim if result is not none { makes_one_piece(sections.size, joins) }
+
+  is_right = uses_each_once(patches_in(sections), block.patches.size)
+    and makes_one_piece(sections.size, joins)
+    and sections.all(section => has_right_seams(block, section))
+    and joins.all(join => has_right_seam(block, sections, join))
+  if is_right { Plan { sections, joins } } else { none }
+}
+
+fn patches_in(sections: [Section]) -> List<PatchId> {
+  sections.flat_map(section => section.patches)
+}
+
+fn uses_each_once(used: [PatchId], patch_count: Size) -> Bool {
+  used.size == patch_count and every id in 0..patch_count { used.count(each => each == id) == 1 }
+}
+
+// Each join takes two pieces that exist by then, and the last one makes the whole block. That needs
+// a join between every two sections, so there's none to spare for using a piece twice.
+fn makes_one_piece(section_count: Size, joins: [Join]) -> Bool {
+  joins.size + 1 == section_count
+    and is_made(joins, 0, section_count)
+    and every index, join in joins {
+      is_made(joins[..index], join.start, join.middle)
+        and is_made(joins[..index], join.middle, join.end)
+    }
+}
+
+fn is_made(done: [Join], start: Size, end: Size) -> Bool {
+  end == start + 1 or done.any(join => join.start == start and join.end == end)
+}
+
+fn has_right_seams(block: Block, section: Section) -> Bool {
+  every index, seam in section.seams {
+    is_whole_border(block, section.patches[..index + 1], [section.patches[index + 1]], seam)
+  }
+}
+
+fn has_right_seam(block: Block, sections: [Section], join: Join) -> Bool {
+  left = patches_in(sections[join.start..join.middle])
+  right = patches_in(sections[join.middle..join.end])
+  is_whole_border(block, left, right, join.seam)
+}
+
+fn is_whole_border(block: Block, left: [PatchId], right: [PatchId], seam: Segment) -> Bool {
+  // Nothing is left open: no corner of one piece touches an edge of the other away from the seam.
+  claim every left_id in left {
+    every right_id in right {
+      if result {
+        meet_only_on(seam, block.patches[left_id].outline, block.patches[right_id].outline)
+          and meet_only_on(seam, block.patches[right_id].outline, block.patches[left_id].outline)
+      }
+    }
+  } by {
+    opposite_sides_meet_on_seam(
+      seam,
+      block.patches[left_id].outline,
+      block.patches[right_id].outline,
+    )
+  }
+
+  seam.from != seam.to
+    and stays_right_of(block, left, seam.reversed())
+    and stays_right_of(block, right, seam)
+    and runs_along(block, left, seam.reversed())
+    and runs_along(block, right, seam)
+}
+
+// The piece doesn't cross the seam's line, and reaches that line only within the seam.
+fn stays_right_of(block: Block, piece: [PatchId], seam: Segment) -> Bool {
+  piece.all(id => {
+    block.patches[id].outline.corners.all(corner => { is_right_or_on(seam, corner) })
+  })
+}
+
+fn is_right_or_on(seam: Segment, point: Point) -> Bool {
+  seam.side_of(point) > 0 or seam.has(point)
+}
+
+// The piece's edges take up the whole seam. Patches don't overlap, so it's enough to add them up.
+fn runs_along(block: Block, piece: [PatchId], seam: Segment) -> Bool {
+  var covered = 0
+  for id in piece {
+    for side in block.patches[id].outline.sides() {
+      if seam.has(side.from) and seam.has(side.to) { covered += grid_length(side) }
+    }
+  }
+
+  covered == grid_length(seam)
+}
+
+// Along any one line this is in proportion to the true length, and it's a whole number.
+fn grid_length(segment: Segment) -> Int {
+  (segment.to.x - segment.from.x).abs() + (segment.to.y - segment.from.y).abs()
+}
+
+spec fn meet_only_on(seam: Segment, first: Polygon, second: Polygon) -> Bool {
+  every corner in first.corners {
+    every from in second.corners {
+      every to in second.corners {
+        if Segment { from, to }.has(corner) { seam.has(corner) }
+      }
+    }
+  }
+}
