@@ -54,6 +54,8 @@ pub fn Segment.has(self, point: Point) -> Bool {
     and min(@from.y, @to.y) <= point.y <= max(@from.y, @to.y)
 }
 
+pub fn Segment.covers(self, other: Segment) -> Bool { @has(other.from) and @has(other.to) }
+
 // Returns true if the segments have any point in common.
 pub fn Segment.touches(self, other: Segment) -> Bool {
   (@separates(other.from, other.to) and other.separates(@from, @to))

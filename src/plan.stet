@@ -117,7 +117,7 @@ fn runs_along(block: Block, piece: [PatchId], seam: Segment) -> Bool {
   var covered = 0
   for id in piece {
     for side in block.patches[id].outline.sides() {
-      if seam.has(side.from) and seam.has(side.to) { covered += grid_length(side) }
+      if seam.covers(side) { covered += grid_length(side) }
     }
   }
 

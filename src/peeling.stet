@@ -1,0 +1,58 @@
+// Finds the order for one section by working backward from the finished piece.
+//
+// Every piece here is convex, since the block is, and since a piece is only ever divided by a
+// straight line. So if just one side of a patch meets the rest, that side runs right across the
+// piece, and the patch could have been added last.
+import bitset { BitSet }
+import ./block { Block, PatchId }
+import ./geometry { Segment }
+import ./plan { Section }
+
+// A side of a patch, and the patches that lie against it.
+pub data Side { segment: Segment, neighbors: List<PatchId> = [] }
+
+// Returns the sides of each patch.
+pub fn sides_by_patch(block: Block) -> List<List<Side>> {
+  var sides = block.patches.map(patch => patch.outline.sides().map(segment => Side { segment }))
+  for border in block.borders {
+    for (id, neighbor) in [(border.left, border.right), (border.right, border.left)] {
+      edit side = sides[id].first_where(each => each.segment.covers(border.segment))
+        else panic("a border is part of a side of both its patches")
+      side.neighbors.push(neighbor)
+    }
+  }
+
+  sides
+}
+
+// Returns none if the piece can't be sewn on one paper. Taking a patch off never stops another from
+// coming off, so there's no need to backtrack. The patch that's drawn latest comes off first, which
+// keeps the sewing close to the order of the drawing.
+pub fn peel(sides: [List<Side>], piece: BitSet) -> Section? {
+  var rest = copy piece
+  var loose = Heap.of(piece.list().filter(id => only_seam(sides[id], piece) is not none), is_later)
+  var patches = List<PatchId>(), seams = List<Segment>()
+  size = piece.count()
+  while patches.size < size - 1 {
+    id = try loose.pop(is_later)
+    if not rest.remove(id) { continue }
+
+    seam = only_seam(sides[id], rest) else panic("a loose patch stays loose")
+    patches.push(id)
+    seams.push(seam.segment)
+    for neighbor in seam.neighbors {
+      if only_seam(sides[neighbor], rest) is not none { loose.push(neighbor, is_later) }
+    }
+  }
+
+  Section { patches: rest.list() + patches.reversed(), seams: seams.reversed() }
+}
+
+pub fn Side.is_inside(self, piece: BitSet) -> Bool { @neighbors.any(id => piece.has(id)) }
+
+fn only_seam(sides: [Side], piece: BitSet) -> read Side? {
+  if sides.count(side => side.is_inside(piece)) != 1 { return none }
+  sides.first_where(side => side.is_inside(piece))
+}
+
+fn is_later(first: PatchId, second: PatchId) -> Bool { first > second }

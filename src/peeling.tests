@@ -1,0 +1,30 @@
+import ./fixtures { four_patch, patches_of, segment }
+
+fn peel_whole(block: Block) -> Section? {
+  peel(sides_by_patch(block), BitSet().complement(block.patches.size))
+}
+
+test "a single patch needs no seam" {
+  block = Block.new(1, 1, patches_of(["0,0 1,0 1,1 0,1"]))
+  expect peel_whole(block) == Section { patches: [0], seams: [] }
+}
+
+test "a log cabin is sewn from its center outward, though it's drawn the other way" {
+  logs = [
+    "0,2 3,2 3,3 0,3", "2,0 3,0 3,2 2,2", "0,1 2,1 2,2 0,2", "1,0 2,0 2,1 1,1", "0,0 1,0 1,1 0,1",
+  ]
+  block = Block.new(3, 3, patches_of(logs))
+  expect peel_whole(block)?.patches == [3, 4, 2, 1, 0]
+}
+
+test "strips are sewn in the order they're drawn" {
+  strips = Block.new(3, 1, patches_of(["0,0 1,0 1,1 0,1", "1,0 2,0 2,1 1,1", "2,0 3,0 3,1 2,1"]))
+  expect peel_whole(strips)
+    == Section { patches: [0, 1, 2], seams: [segment(1, 1, 1, 0), segment(2, 1, 2, 0)] }
+}
+
+test "a four-patch can't be peeled, but one of its rows can" {
+  expect peel_whole(four_patch()) is none
+  expect peel(sides_by_patch(four_patch()), BitSet.of([2, 3]))
+    == Section { patches: [2, 3], seams: [segment(1, 2, 1, 1)] }
+}
