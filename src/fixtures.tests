@@ -29,3 +29,11 @@ pub fn four_patch() -> Block {
   outlines = ["0,0 1,0 1,1 0,1", "1,0 2,0 2,1 1,1", "0,1 1,1 1,2 0,2", "1,1 2,1 2,2 1,2"]
   Block.new(2, 2, patches_of(outlines))
 }
+
+// Four strips chase each other round a center, so that every seam stops at a patch.
+pub fn pinwheel() -> Block {
+  outlines = [
+    "0,0 2,0 2,1 0,1", "2,0 3,0 3,2 2,2", "1,2 3,2 3,3 1,3", "0,1 1,1 1,3 0,3", "1,1 2,1 2,2 1,2",
+  ]
+  Block.new(3, 3, patches_of(outlines))
+}

@@ -37,6 +37,9 @@ pub fn Segment.ascending(self) -> Segment {
   if @is_ascending() { self } else { @reversed() }
 }
 
+// Along any one line this is in proportion to the true length, and it's a whole number.
+pub fn Segment.grid_length(self) -> Int { (@to.x - @from.x).abs() + (@to.y - @from.y).abs() }
+
 pub fn Segment.line(self) -> Line {
   require @from != @to
 

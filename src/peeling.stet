@@ -5,15 +5,16 @@
 // piece, and the patch could have been added last.
 import bitset { BitSet }
 import ./block { Block, PatchId }
-import ./geometry { Segment }
+import ./geometry { Line, Segment }
 import ./plan { Section }
 
 // A side of a patch, and the patches that lie against it.
-pub data Side { segment: Segment, neighbors: List<PatchId> = [] }
+pub data Side { segment: Segment, line: Line, neighbors: List<PatchId> = [] }
 
 // Returns the sides of each patch.
 pub fn sides_by_patch(block: Block) -> List<List<Side>> {
-  var sides = block.patches.map(patch => patch.outline.sides().map(segment => Side { segment }))
+  var sides = block.patches.map(patch => patch.outline.sides()
+    .map(segment => Side { segment, line: segment.line() }))
   for border in block.borders {
     for (id, neighbor) in [(border.left, border.right), (border.right, border.left)] {
       edit side = sides[id].first_where(each => each.segment.covers(border.segment))

@@ -117,16 +117,11 @@ fn runs_along(block: Block, piece: [PatchId], seam: Segment) -> Bool {
   var covered = 0
   for id in piece {
     for side in block.patches[id].outline.sides() {
-      if seam.covers(side) { covered += grid_length(side) }
+      if seam.covers(side) { covered += side.grid_length() }
     }
   }
 
-  covered == grid_length(seam)
-}
-
-// Along any one line this is in proportion to the true length, and it's a whole number.
-fn grid_length(segment: Segment) -> Int {
-  (segment.to.x - segment.from.x).abs() + (segment.to.y - segment.from.y).abs()
+  covered == seam.grid_length()
 }
 
 spec fn meet_only_on(seam: Segment, first: Polygon, second: Polygon) -> Bool {
