@@ -1,0 +1,40 @@
+// The pattern as text for a terminal.
+import unicode
+import ./pattern { Pattern, PatternJoin, PatternPatch, PatternSection }
+
+pub fn text(pattern: Pattern) -> Text {
+  var parts: List<Text> = [
+    "{summary(pattern)}\nThe patterns are mirrored. Points are squares across,down from the pattern's top left.\n",
+  ]
+
+  for section in pattern.sections { parts.push(section_text(section)) }
+  if not pattern.joins.is_empty() { parts.push(joins_text(pattern.joins)) }
+  parts.join("\n")
+}
+
+pub fn summary(pattern: Pattern) -> Text {
+  patches = pattern.sections.sum(section => section.patches.size).with_noun("patch", "patches")
+  sections = pattern.sections.size.with_noun("section", "sections")
+  "Block {pattern.width} by {pattern.height}: {patches} in {sections}."
+}
+
+pub fn join_instruction(join: PatternJoin) -> Text {
+  "Sew {join.first} to {join.second}, from {join.seam}."
+}
+
+fn section_text(section: PatternSection) -> Text {
+  heading: List<Text> = ["", "Patch", "Seam", "Corners"]
+  rows = [heading] + section.patches.map(patch => patch_row(patch))
+  "Section {section.letter}\n{unicode.format_table(rows, [])}"
+}
+
+fn patch_row(patch: PatternPatch) -> List<Text> {
+  seam = if patch.seam is some(segment) { "{segment}" } else { "(place first)" }
+  [patch.label, patch.name, seam, patch.corners.map(corner => "{corner}").join(" ")]
+}
+
+fn joins_text(joins: [PatternJoin]) -> Text {
+  var lines = "Joining order\n"
+  for index, join in joins { lines.add("{index + 1}. {join_instruction(join)}\n") }
+  lines
+}
