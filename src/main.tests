@@ -28,6 +28,7 @@ test "a block with no order exits with 1, and names the troublesome patches" wit
   stderr = """
     quilt: this block can't be sewn with straight seams alone
     No straight line divides these patches: "top", "right", "bottom", "left", "center"
+      Try splitting "bottom" along the line through 3,0 and 3,2.
 
     """
   with_tool(() => {

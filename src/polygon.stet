@@ -33,6 +33,15 @@ pub fn Polygon.sides(self) -> List<Segment> { sides_of(@corners) }
 // Twice the area is always a whole number.
 pub fn Polygon.double_area(self) -> Int { signed_double_area(@corners) }
 
+// Returns the first corner that points into the polygon, or none if it's convex.
+pub fn Polygon.inside_corner(self) -> Point? {
+  for index, corner in @corners {
+    if shortcut_past(@corners, index).side_of(corner) > 0 { return corner }
+  }
+
+  none
+}
+
 fn sides_of(corners: [Point]) -> List<Segment> {
   List.filled_by(corners.size, index => Segment {
     from: corners[index],

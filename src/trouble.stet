@@ -1,14 +1,44 @@
-// Explains why a block has no sewing order.
+// Explains why a block has no sewing order. Points are given as they're drawn, and not mirrored,
+// since the cure is to change the drawing.
 import bitset { BitSet }
 import ./block { Block, PatchId }
+import ./cuts { reaches_right_of, runs_of }
+import ./geometry { Segment }
+import ./peeling { Side, sides_by_patch }
 
 pub fn explain(block: Block, tangles: [BitSet]) -> Text {
-  var message = "this block can't be sewn with straight seams alone"
+  sides = sides_by_patch(block)
+  var lines: List<Text> = ["this block can't be sewn with straight seams alone"]
   for tangle in tangles {
-    message.add("\nNo straight line divides these patches: {names_of(block, tangle.list())}")
+    lines.push("No straight line divides these patches: {names_of(block, tangle.list())}")
+    for id in tangle.iter() {
+      if block.patches[id].outline.inside_corner() is some(corner) {
+        lines.push(
+          "  {names_of(block, [id])} has an inside corner at {corner}, so it has to be split."
+        )
+      }
+    }
+
+    (span, blockers) = nearest_cut(sides, tangle)
+    lines.push(
+      "  Try splitting {names_of(block, blockers)} along the line through {span.from} and {span.to}."
+    )
   }
 
-  message
+  lines.join("\n")
+}
+
+// Returns the first of the seams that would cross the fewest patches if they ran on, and the
+// patches that it would cross.
+fn nearest_cut(sides: [List<Side>], tangle: BitSet) -> (Segment, List<PatchId>) {
+  ids = tangle.list()
+  nearest = runs_of(sides, tangle).min_by(run => ids.count(id => lies_across(sides[id], run.span)))
+    else panic("a tangle has seams")
+  (nearest.span, ids.filter(id => lies_across(sides[id], nearest.span)))
+}
+
+fn lies_across(patch: [Side], span: Segment) -> Bool {
+  reaches_right_of(patch, span) and reaches_right_of(patch, span.reversed())
 }
 
 fn names_of(block: Block, ids: [PatchId]) -> Text {
