@@ -1,4 +1,6 @@
 import ./fixtures { four_patch, patches_of, pinwheel, segment }
+import ./model { Model }
+import ./samples { Sample }
 
 fn tangles_of(block: Block) -> List<List<Size>> {
   _ = find_plan(block) catch e { return e.tangles.map(tangle => tangle.list()) }
@@ -29,4 +31,46 @@ test "every tangle is named, and the patches between them aren't" {
   ]
 
   expect tangles_of(Block.new(5, 2, patches_of(outlines))) == [[0, 1], [3, 4]]
+}
+
+fn mask_of(ids: [Size]) -> Int { ids.sum(id => 1 << id) }
+
+// Returns the number of sections, or none if there's no order.
+fn compare_with_model(seed: u64) -> Int? {
+  sample = Sample.new(seed, max_patches: 10)
+  block = sample.block()
+  whole = (1 << block.patches.size) - 1
+  var model = Model.new(sample)
+  expect tangles_of(block) == model.stuck_groups(whole)
+
+  plan = find_plan(block) catch _ {
+    expect model.fewest_sections(whole) is none
+    return none
+  }
+
+  expect (plan.sections.size == 1) == model.is_one_section(whole)
+  for section in plan.sections {
+    for index, seam in section.seams {
+      sewn = mask_of(section.patches[..index + 1])
+      expect model.seam(sewn, 1 << section.patches[index + 1]) == seam.ascending()
+    }
+  }
+
+  masks = plan.sections.map(section => mask_of(section.patches))
+  expect masks.sum() == whole
+  for Join { start, middle, end, seam } in plan.joins {
+    expect model.seam(masks[start..middle].sum(), masks[middle..end].sum()) == seam.ascending()
+  }
+
+  plan.sections.size
+}
+
+test "the search agrees with the model" (seed: u64) { _ = compare_with_model(seed) }
+
+test "the samples include blocks of one section, of several, and with no order" {
+  var outcomes = List<Int?>()
+  for seed in 0..1000 { outcomes.push(compare_with_model(u64(seed))) }
+  expect outcomes.count(sections => sections is none) >= 100
+  expect outcomes.count(sections => sections == 1) >= 100
+  expect outcomes.count(sections => sections is some(count) and count >= 3) >= 100
 }

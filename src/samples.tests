@@ -1,0 +1,81 @@
+// Makes random blocks for tests, by merging the half squares of a small grid.
+import random
+import ./block { Block, Patch }
+import ./fixtures { segment }
+import ./geometry { Point, Segment }
+import ./polygon { Polygon }
+
+// Each outline is a clockwise loop of steps, which are sides or diagonals of single squares.
+pub data Sample { width: Int, height: Int, outlines: List<List<Segment>> }
+
+pub fn Sample.new(seed: u64, max_patches: Int) -> Sample {
+  var rng = random.new(seed)
+  width = 2 + rng.below(3)
+  height = 2 + rng.below(2)
+  var outlines = List<List<Segment>>()
+  for x in 0..width {
+    for y in 0..height { outlines.append(fill_square(edit rng, x, y)) }
+  }
+
+  // Most merges leave an inside corner, which rules out every order, so those are put off.
+  wanted = max_patches - rng.below(6)
+  var attempts = 0
+  while outlines.size > wanted {
+    attempts += 1
+    first = rng.below(outlines.size)
+    second = rng.below(outlines.size)
+    if first == second { continue }
+
+    merged = merge(outlines[first], outlines[second]) else continue
+    if attempts < 400 and not is_convex(merged) { continue }
+    outlines[first] = merged
+    _ = outlines.remove(second)
+  }
+
+  rng.shuffle(edit outlines)
+  Sample { width, height, outlines }
+}
+
+pub fn Sample.block(self) -> Block {
+  patches = List.filled_by(@outlines.size, id => Patch {
+    name: "p{id}",
+    outline: Polygon.new(@outlines[id].map(step => step.from)),
+  })
+
+  Block.new(@width, @height, patches)
+}
+
+fn fill_square(edit rng: random.Rng, x: Int, y: Int) -> List<List<Segment>> {
+  top = segment(x, y, x + 1, y)
+  right = segment(x + 1, y, x + 1, y + 1)
+  bottom = segment(x + 1, y + 1, x, y + 1)
+  left = segment(x, y + 1, x, y)
+  falling = segment(x, y, x + 1, y + 1)
+  rising = segment(x, y + 1, x + 1, y)
+  match rng.below(4) {
+    0 => [[top, right, falling.reversed()], [falling, bottom, left]]
+    1 => [[top, rising.reversed(), left], [rising, right, bottom]]
+    else => [[top, right, bottom, left]]
+  }
+}
+
+// Returns none unless the two make one patch, with no hole and no pinch.
+fn merge(first: [Segment], second: [Segment]) -> List<Segment>? {
+  steps = first.filter(step => not second.has(step.reversed()))
+    + second.filter(step => not first.has(step.reversed()))
+  if steps.size == first.size + second.size { return none }
+  if Set.of(steps.map(step => step.from)).size < steps.size { return none }
+
+  var outline: List<Segment> = [steps[0]], end: Point = steps[0].to
+  while end != steps[0].from {
+    next = try steps.first_where(step => step.from == end)
+    outline.push(next)
+    end = next.to
+  }
+
+  if outline.size == steps.size { outline } else { none }
+}
+
+fn is_convex(outline: [Segment]) -> Bool {
+  outline.all(step => outline.all(other => step.side_of(other.from) >= 0))
+}
