@@ -49,6 +49,11 @@ fn compare_with_model(seed: u64) -> Int? {
   }
 
   expect (plan.sections.size == 1) == model.is_one_section(whole)
+  expect model.fewest_sections(whole) == plan.sections.size
+
+  // With no effort to spare, an order is still found, and one section is still one.
+  expect (find_plan(block, effort: 0).sections.size == 1) == (plan.sections.size == 1)
+
   for section in plan.sections {
     for index, seam in section.seams {
       sewn = mask_of(section.patches[..index + 1])

@@ -1,0 +1,72 @@
+// Chooses the cuts that divide a block into the fewest sections.
+import bitset { BitSet }
+import ./cuts { Cut, cuts_of }
+import ./peeling { Side, peel }
+
+// The number of ways to divide a block can grow exponentially. After this much effort, which is
+// about a second's worth, each remaining piece takes its most promising cut. That can cost extra
+// sections, but never an order. Effort counts the patches that are looked at, and not the time, so
+// that a drawing always gets the same pattern.
+pub const default_effort = 10_000_000
+
+// A piece with no cut is either one section or a tangle, and counts as one in both cases.
+data Choice { section_count: Int, cut: Cut? }
+
+pub type Divider {
+  pub readonly sides: List<List<Side>>,
+  effort_left: Int,
+  choices: Map<List<u64>, Choice> = Map(),
+}
+
+pub fn Divider.new(take sides: List<List<Side>>, effort: Int) -> Divider {
+  Divider { sides, effort_left: effort }
+}
+
+// Returns none if the piece needs no cut, or has none.
+pub fn Divider.best_cut(edit self, piece: BitSet) -> Cut? { @choose(piece).cut }
+
+fn Divider.choose(edit self, piece: BitSet) -> Choice {
+  if @choices.get(piece.key()) is some(known) { return known }
+
+  choice = if peel(@sides, piece) is none {
+    @try_cuts(piece)
+  } else {
+    Choice { section_count: 1, cut: none }
+  }
+
+  @choices[piece.key()] = choice
+  choice
+}
+
+fn Divider.try_cuts(edit self, piece: BitSet) -> Choice {
+  cuts = @ranked_cuts(piece)
+  @effort_left -= piece.count() * (cuts.size + 1)
+
+  var best = Choice { section_count: 1, cut: none }, lower_bound = 2
+  for cut in take cuts {
+    left = @choose(cut.left).section_count
+    right = @choose(cut.right).section_count
+    if best.cut is none or left + right < best.section_count {
+      best = Choice { section_count: left + right, cut }
+    }
+
+    // A piece needs at least as many sections as any part that can be cut from it.
+    lower_bound = max(lower_bound, max(left, right))
+    if best.section_count <= lower_bound or @effort_left <= 0 { break }
+  }
+
+  best
+}
+
+// The most promising cut comes first: the one that puts the most patches into finished sections,
+// and then the most even one.
+fn Divider.ranked_cuts(self, piece: BitSet) -> List<Cut> {
+  cuts_of(@sides, piece)
+    .map(cut => (@finished_size(cut.left) + @finished_size(cut.right), cut))
+    .sorted_by(((finished, cut)) => (-finished, max(cut.left.count(), cut.right.count())))
+    .map(((_, cut)) => cut)
+}
+
+fn Divider.finished_size(self, piece: BitSet) -> Int {
+  if peel(@sides, piece) is none { 0 } else { piece.count() }
+}
