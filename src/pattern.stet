@@ -38,6 +38,17 @@ pub fn Pattern.new(block: Block, plan: Plan) -> Pattern {
   }
 }
 
+// Returns the top left and bottom right of the smallest rectangle that holds the section.
+pub fn PatternSection.bounds(self) -> (Point, Point) {
+  var low = @patches[0].corners[0], high = low
+  for corner in @patches.flat_map(patch => patch.corners) {
+    low = Point { x: min(low.x, corner.x), y: min(low.y, corner.y) }
+    high = Point { x: max(high.x, corner.x), y: max(high.y, corner.y) }
+  }
+
+  (low, high)
+}
+
 spec fn shows_section(drawn: PatternSection, block: Block, section: Section) -> Bool {
   drawn.patches.size == section.patches.size
     and every index, id in section.patches { shows_patch(drawn.patches[index], block, id) }
@@ -77,7 +88,7 @@ fn draw_join(width: Length, join: Join) -> PatternJoin {
   }
 }
 
-pub fn mirror(width: Length, point: Point) -> Point { Point { x: width - point.x, y: point.y } }
+fn mirror(width: Length, point: Point) -> Point { Point { x: width - point.x, y: point.y } }
 
 fn mirror_seam(width: Length, seam: Segment) -> Segment {
   Segment { from: mirror(width, seam.from), to: mirror(width, seam.to) }.ascending()

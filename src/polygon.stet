@@ -42,7 +42,7 @@ pub fn Polygon.inside_corner(self) -> Point? {
   none
 }
 
-fn sides_of(corners: [Point]) -> List<Segment> {
+pub fn sides_of(corners: [Point]) -> List<Segment> {
   List.filled_by(corners.size, index => Segment {
     from: corners[index],
     to: corners[(index + 1) % corners.size],

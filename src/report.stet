@@ -1,13 +1,15 @@
 // The pattern as text for a terminal.
 import unicode
 import ./pattern { Pattern, PatternJoin, PatternPatch, PatternSection }
+import ./sketch
 
 pub fn text(pattern: Pattern) -> Text {
   var parts: List<Text> = [
     "{summary(pattern)}\nThe patterns are mirrored. Points are squares across,down from the pattern's top left.\n",
   ]
 
-  for section in pattern.sections { parts.push(section_text(section)) }
+  extent = max(pattern.width, pattern.height)
+  for section in pattern.sections { parts.push(section_text(section, extent)) }
   if not pattern.joins.is_empty() { parts.push(joins_text(pattern.joins)) }
   parts.join("\n")
 }
@@ -22,10 +24,10 @@ pub fn join_instruction(join: PatternJoin) -> Text {
   "Sew {join.first} to {join.second}, from {join.seam}."
 }
 
-fn section_text(section: PatternSection) -> Text {
+fn section_text(section: PatternSection, block_extent: Int) -> Text {
   heading: List<Text> = ["", "Patch", "Seam", "Corners"]
   rows = [heading] + section.patches.map(patch => patch_row(patch))
-  "Section {section.letter}\n{unicode.format_table(rows, [])}"
+  "Section {section.letter}\n{sketch.draw(section, block_extent)}{unicode.format_table(rows, [])}"
 }
 
 fn patch_row(patch: PatternPatch) -> List<Text> {

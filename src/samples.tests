@@ -1,13 +1,14 @@
-// Makes random blocks for tests, by merging the half squares of a small grid.
+// Makes random blocks for tests.
 import random
-import ./block { Block, Patch }
-import ./fixtures { segment }
+import ./block { Block, Length, Patch }
+import ./fixtures { points, segment }
 import ./geometry { Point, Segment }
 import ./polygon { Polygon }
 
 // Each outline is a clockwise loop of steps, which are sides or diagonals of single squares.
 pub data Sample { width: Int, height: Int, outlines: List<List<Segment>> }
 
+// Merges the half squares of a small grid.
 pub fn Sample.new(seed: u64, max_patches: Int) -> Sample {
   var rng = random.new(seed)
   width = 2 + rng.below(3)
@@ -43,6 +44,36 @@ pub fn Sample.block(self) -> Block {
   })
 
   Block.new(@width, @height, patches)
+}
+
+// Cuts a rectangle again and again, at any slope. Such a block always has an order.
+pub fn slashed_block(width: Length, height: Length, seed: u64) -> Block {
+  var rng = random.new(seed)
+  var outlines: List<Polygon> = [Polygon.new(points("0,0 {width},0 {width},{height} 0,{height}"))]
+  for _ in 0..rng.below(40) {
+    chosen = rng.below(outlines.size)
+    ring = outlines[chosen].sides().flat_map(side => [side.from, point_along(edit rng, side)])
+    start = rng.below(ring.size)
+    end = rng.between(start, ring.size - 1)
+
+    // A cut that runs along a side leaves nothing beyond it.
+    first = Polygon.new(ring[start..=end]) catch _ { continue }
+    second = Polygon.new(ring[end..] + ring[..=start]) catch _ { continue }
+    outlines[chosen] = first
+    outlines.push(second)
+  }
+
+  Block.new(width, height, List.filled_by(outlines.size, id => Patch {
+    name: "p{id}",
+    outline: outlines[id],
+  }))
+}
+
+fn point_along(edit rng: random.Rng, side: Segment) -> Point {
+  Segment { from, to } = side
+  steps = (to.x - from.x).gcd(to.y - from.y)
+  taken = rng.below(steps)
+  Point { x: from.x + (to.x - from.x) / steps * taken, y: from.y + (to.y - from.y) / steps * taken }
 }
 
 fn fill_square(edit rng: random.Rng, x: Int, y: Int) -> List<List<Segment>> {

@@ -1,6 +1,7 @@
+import ./block { Length }
 import ./fixtures { four_patch, patches_of, pinwheel, segment }
 import ./model { Model }
-import ./samples { Sample }
+import ./samples { Sample, slashed_block }
 
 fn tangles_of(block: Block) -> List<List<Size>> {
   _ = find_plan(block) catch e { return e.tangles.map(tangle => tangle.list()) }
@@ -78,4 +79,12 @@ test "the samples include blocks of one section, of several, and with no order" 
   expect outcomes.count(sections => sections is none) >= 100
   expect outcomes.count(sections => sections == 1) >= 100
   expect outcomes.count(sections => sections is some(count) and count >= 3) >= 100
+}
+
+test "a block that's made by straight cuts has an order, at any size and slope" (
+  width: Length,
+  height: Length,
+  seed: u64,
+) {
+  expect find_plan(slashed_block(width, height, seed)) succeeds
 }
