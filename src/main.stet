@@ -1,4 +1,4 @@
-// quilt [FILE]
+// quilt [FILE] [--html PAGE [--width INCHES]]
 //
 // Reads a drawing of a quilt block, and prints its foundation patterns and their sewing order.
 import cli
@@ -7,13 +7,22 @@ import ./drawing
 import ./pattern { Pattern }
 import ./report
 import ./search
+import ./sheet { Inches }
 import ./trouble
 
 // Finds an order for sewing a quilt block with one straight seam at a time. FILE, or standard
 // input, has a line such as "block 4 4" and then a line such as "roof: 0,2 2,0 4,2" for each patch.
-data Options { file: cli.File? }
+data Options {
+  file: cli.File?,
+  html: cli.File?,  // also save the patterns as a page to print at their true size
+  width: Inches?,   // the block's finished width on that page (default 6)
+} where width is none or html is not none, "--width needs --html"
 
-Options is cli.Cli { file as "FILE" }
+Options is cli.Cli {
+  file as "FILE", html as "--html PAGE", width as "--width INCHES"
+}
+
+const default_width: Inches = 6
 
 table Problem | exit_code: u8 {
   no_order    | 1
@@ -25,11 +34,32 @@ type Failure { problem: Problem, message: Text }
 
 fn stop(problem: Problem, message: Str) -> never { fail Failure { problem, message } }
 
+// This compares contents and not paths, since the drawing may have come through standard input.
+fn holds_drawing(path: Path, input: [u8]) -> Bool {
+  io.stat(path) is some(stat)
+    and stat.kind is :file
+    and stat.size == input.size
+    and io.read(path) == input
+}
+
 fn run(options: Options) {
   input = io.reader_or_stdin(options.file?.path()).read_all() catch e { stop(:bad_input, "{e}") }
   block = drawing.parse(input) catch e { stop(:bad_input, e.message) }
   plan = search.find_plan(block) catch e { stop(:no_order, trouble.explain(block, e.tangles)) }
   pattern = Pattern.new(block, plan)
+  if options.html is some(html) {
+    page = sheet.page(pattern, options.width else default_width)
+    {
+      if holds_drawing(html.path(), input) {
+        stop(:bad_input, "--html would overwrite the drawing")
+      }
+
+      io.save(html.path(), page.text())
+    } catch io.Error(e) {
+      stop(:lost_output, "{e}")
+    }
+  }
+
   io.with_stdout(print => print(report.text(pattern))) catch e {
     stop(:lost_output, "the output is incomplete: {e}")
   }

@@ -1,5 +1,5 @@
 // These tests run the real main on a simulated machine.
-import server/scenarios { CommandResult, run_command, start_command }
+import server/scenarios { CommandResult, read_file, run_command, start_command }
 
 const goose: Str = embed "../examples/goose.txt"
 const house: Str = embed "../examples/house.txt"
@@ -51,5 +51,33 @@ test "a reader that goes away ends the tool with 141" with scenarios {
     process = start_command("goose")
     process.close_output()
     expect process.wait_for_exit(1m) == 141
+  })
+}
+
+test "--html saves a page as well" with scenarios {
+  with_tool(() => {
+    expect run_command("goose --html page") == CommandResult { stdout: goose_pattern }
+    expect read_file("page") is some(page) and page.contains("It finishes 6 inches wide")
+    expect run_command("goose --html page --width 7.5").exit_code == 0
+    expect read_file("page") is some(wider) and wider.contains("It finishes 7.5 inches wide")
+  })
+}
+
+test "a page never replaces the drawing, and isn't saved for a block with no order" with scenarios {
+  with_tool(() => {
+    expect run_command("goose --html ./goose")
+      == CommandResult { exit_code: 2, stderr: "quilt: --html would overwrite the drawing\n" }
+    expect run_command("--html goose", input: goose).exit_code == 2
+    expect read_file("goose") == goose
+    expect run_command("--html page", input: partial_seam).exit_code == 1
+    expect read_file("page") is none
+  })
+}
+
+test "a bad width exits with 2, and a page that can't be saved with 3" with scenarios {
+  with_tool(() => {
+    expect run_command("goose --html page --width 0").exit_code == 2
+    expect run_command("goose --width 6").exit_code == 2
+    expect run_command("goose --html missing/page").exit_code == 3
   })
 }

@@ -20,10 +20,6 @@ pub fn summary(pattern: Pattern) -> Text {
   "Block {pattern.width} by {pattern.height}: {patches} in {sections}."
 }
 
-pub fn join_instruction(join: PatternJoin) -> Text {
-  "Sew {join.first} to {join.second}, from {join.seam}."
-}
-
 fn section_text(section: PatternSection, block_extent: Int) -> Text {
   heading: List<Text> = ["", "Patch", "Seam", "Corners"]
   rows = [heading] + section.patches.map(patch => patch_row(patch))
@@ -37,6 +33,9 @@ fn patch_row(patch: PatternPatch) -> List<Text> {
 
 fn joins_text(joins: [PatternJoin]) -> Text {
   var lines = "Joining order\n"
-  for index, join in joins { lines.add("{index + 1}. {join_instruction(join)}\n") }
+  for index, join in joins {
+    lines.add("{index + 1}. Sew {join.first} to {join.second}, from {join.seam}.\n")
+  }
+
   lines
 }

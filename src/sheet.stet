@@ -1,0 +1,127 @@
+// The pattern as a page to print at its true size, and to sew on.
+import markup
+import ./geometry { Point }
+import ./pattern { Pattern, PatternPatch, PatternSection }
+import ./polygon { sides_of }
+import ./report
+
+pub type Inches = Decimal(3) where it > 0, "has to be more than 0"
+
+// Pictures are measured in hundredths of an inch.
+const inch = 100.0
+const seam_allowance = 25.0
+const margin = 28.0
+const overview_size = 300.0
+const max_label_size = 16.0
+
+const tints: List<Text> = ["#f6d6d0", "#d3e5f5", "#dcecc9", "#f9ebbd", "#e2d7f0", "#cdebe4"]
+
+// Places the pattern's points in a picture. `origin` goes at the top left margin, and a negative
+// `across` flips the picture.
+data View { origin: Point, across: F64, down: F64 }
+
+pub fn page(pattern: Pattern, finished_width: Inches) -> Html {
+  scale = F64(finished_width.units) / 1000.0 * inch / F64(pattern.width)
+  sections = pattern.sections.map(section => section_part(section, scale))
+  joining = joining_part(pattern)
+  """
+    <!doctype html>
+    <meta charset="utf-8">
+    <title>Foundation pattern</title>
+    <style>
+    body \{ font: 11pt sans-serif }
+    section \{ break-inside: avoid }
+    svg \{ display: block }
+    </style>
+    <h1>Foundation pattern</h1>
+    <p>{report.summary(pattern)} It finishes {finished_width.text().without_trailing_zeros()} inches wide, and looks like this from the front.</p>
+    {overview(pattern)}
+    <p>The patterns are mirrored: put the fabric on the unprinted side, and sew on the lines.
+    The gray band is a quarter-inch seam allowance. Print at 100%, and check that this bar is one inch long.</p>
+    <svg xmlns="http://www.w3.org/2000/svg" width="1in" height="0.1in" viewBox="0 0 10 1"><rect width="10" height="1"/></svg>
+    {sections}{joining}
+    """
+}
+
+fn overview(pattern: Pattern) -> Html {
+  scale = overview_size / F64(max(pattern.width, pattern.height))
+  view = View { origin: Point { x: pattern.width, y: 0 }, across: -scale, down: scale }
+  var shapes = List<Html>()
+  for index, section in pattern.sections {
+    for patch in section.patches { shapes.push(view.patch(patch, tints[index % tints.size])) }
+  }
+
+  picture(F64(pattern.width) * scale, F64(pattern.height) * scale, shapes)
+}
+
+fn section_part(section: PatternSection, scale: F64) -> Html {
+  (low, high) = section.bounds()
+  view = View { origin: low, across: scale, down: scale }
+
+  // A thick line round each patch makes the allowance, once the patches cover its inner half.
+  shapes = section.patches.map(patch => view.allowance(patch))
+    + section.patches.map(patch => view.patch(patch, "white"))
+  foundation = picture(F64(high.x - low.x) * scale, F64(high.y - low.y) * scale, shapes)
+  order = section.patches.map(patch => "{patch.label} {patch.name}").join(", ")
+  "<section><h2>Section {section.letter}</h2>\n<p>Sew in this order: {order}.</p>\n{foundation}</section>\n"
+}
+
+fn joining_part(pattern: Pattern) -> Html {
+  if pattern.joins.is_empty() { return "" }
+
+  var steps = List<Html>()
+  for join in pattern.joins { steps.push("<li>Sew {join.first} to {join.second}.</li>\n") }
+  "<section><h2>Joining order</h2><ol>\n{steps}</ol></section>\n"
+}
+
+fn picture(inner_width: F64, inner_height: F64, shapes: List<Html>) -> Html {
+  width = inner_width + 2.0 * margin
+  height = inner_height + 2.0 * margin
+  """
+    <svg xmlns="http://www.w3.org/2000/svg" width="{(width / inch).to_fixed(4)}in" height="{(height / inch).to_fixed(4)}in" viewBox="0 0 {width.to_fixed(2)} {height.to_fixed(2)}" stroke-linejoin="round" text-anchor="middle">
+    {shapes}</svg>
+    """
+}
+
+fn View.place(self, point: Point) -> (F64, F64) {
+  (margin + F64(point.x - @origin.x) * @across, margin + F64(point.y - @origin.y) * @down)
+}
+
+fn View.points(self, patch: PatternPatch) -> Text {
+  patch.corners
+    .map(corner => @place(corner))
+    .map(((x, y)) => "{x.to_fixed(2)},{y.to_fixed(2)}")
+    .join(" ")
+}
+
+fn View.allowance(self, patch: PatternPatch) -> Html {
+  "<polygon points=\"{@points(patch)}\" fill=\"none\" stroke=\"#ccc\" stroke-width=\"{2.0 * seam_allowance}\"/>\n"
+}
+
+fn View.patch(self, patch: PatternPatch, fill: Str) -> Html {
+  (x, y, room) = @middle(patch)
+  size = min(room * 2.5 / F64(patch.label.size), max_label_size)
+  """
+    <polygon points="{@points(patch)}" fill="{fill}" stroke="black"/>
+    <text x="{x.to_fixed(2)}" y="{(y + size * 0.35).to_fixed(2)}" font-size="{size.to_fixed(2)}">{patch.label}</text>
+
+    """
+}
+
+// Returns the mean of the corners, which is inside the patch because every patch that can be sewn
+// is convex, and the distance from there to the nearest side.
+fn View.middle(self, patch: PatternPatch) -> (F64, F64, F64) {
+  count = F64(patch.corners.size)
+  x = patch.corners.sum(corner => @place(corner).0) / count
+  y = patch.corners.sum(corner => @place(corner).1) / count
+
+  var room = F64.infinity()
+  for side in sides_of(patch.corners) {
+    (from_x, from_y) = @place(side.from)
+    across = F64(side.to.x - side.from.x) * @across.sign()
+    down = F64(side.to.y - side.from.y)
+    room = min(room, (across * (y - from_y) - down * (x - from_x)).abs() / across.hypot(down))
+  }
+
+  (x, y, room)
+}
