@@ -1,0 +1,41 @@
+#!/bin/sh
+# Runs blocks far larger than any quilter's through the built program, $PROGRAM.
+set -e
+
+square='function box(left, top, right, bottom) {
+  printf "p%d: %d,%d %d,%d %d,%d %d,%d\n", count++, left, top, right, top, right, bottom, left, bottom
+}'
+
+expect_summary() {
+  "$PROGRAM" "$1" --html page > out
+  [ "$(head -n 1 out)" = "$2" ] || { echo "$1: expected '$2', but got: $(head -n 1 out)"; exit 1; }
+}
+
+# A grid has a great many ways to divide it. This one also reaches the largest coordinate.
+awk "$square"' BEGIN {
+  print "block 1000000 1000000"
+  for (x = 0; x < 1000000; x += 10000) for (y = 0; y < 1000000; y += 10000) box(x, y, x + 10000, y + 10000)
+}' > grid
+expect_summary grid 'Block 1000000 by 1000000: 10,000 patches in 100 sections.'
+
+# A log cabin is one long section.
+awk "$square"' BEGIN {
+  print "block 2500 2500"
+  for (n = 2; n < 2500; n++) { box(n, 0, n + 1, n); box(0, n, n + 1, n + 1) }
+}' > logs
+{ cat logs; echo 'center: 0,0 2,0 2,2 0,2'; } > cabin
+expect_summary cabin 'Block 2500 by 2500: 4,997 patches in 1 section.'
+
+# With a four-patch at its center, it's the deepest nest of joins.
+awk "$square"' BEGIN {
+  count = 10000
+  for (x = 0; x < 2; x++) for (y = 0; y < 2; y++) box(x, y, x + 1, y + 1)
+}' | cat logs - > nest
+expect_summary nest 'Block 2500 by 2500: 5,000 patches in 4,997 sections.'
+
+# With an inside corner there, just the two patches at the center are named.
+{ cat logs; echo 'ell: 0,0 2,0 2,1 1,1 1,2 0,2'; echo 'inset: 1,1 2,1 2,2 1,2'; } > stuck
+code=0
+"$PROGRAM" stuck 2> err || code=$?
+[ "$code" = 1 ]
+grep -qx 'No straight line divides these patches: "ell", "inset"' err
