@@ -15,3 +15,22 @@
 5. I'm only told that there's no order when there really is none, and then I'm told which patches
    are the trouble.
 6. A block that can be sewn on one paper is never divided into sections.
+
+## Other rules
+- Sizes and coordinates go up to 1,000,000, which keeps the arithmetic exact.
+- Each patch has a different name. A name can't contain `:`, `#` or a control character.
+- A patch's corners may go round either way. Repeated points, and points in the middle of a side,
+  are dropped. An outline that crosses or touches itself is a mistake in the drawing.
+- A patch with an inside corner is a valid drawing that has no order, so it exits with 1.
+- The search for the fewest sections stops after a fixed amount of work, and takes the best that it
+  has found. The same drawing always gets the same pattern.
+- Within a section, patches are sewn in the order they're drawn, as far as the seams allow.
+- A patch that can only go on after sections are joined, such as a border, is a section by itself.
+- Sections are lettered A to Z, and then AA, AB and so on.
+- Points in a pattern are mirrored. Points in a message about the drawing are as they were drawn.
+- When there's no order, nothing goes to standard output and no page is saved. Each troublesome
+  group comes with the line that would cross the fewest of its patches. Splitting those divides the
+  group, but its parts may need more splits.
+- A terminal sketch isn't at true size, and leaves out a number that doesn't fit in its patch.
+- `--html` replaces an existing file, unless that file holds the drawing. `--width` defaults to 6,
+  and a section that's wider than the printer's paper isn't tiled over several sheets.
