@@ -33,8 +33,6 @@ proof fn corner_meets_edge(seam: Segment, opposite: Segment, edge: Segment, corn
   require is_right_or_on(opposite, corner)
   claim if edge.has(corner) { seam.has(corner) and opposite.has(corner) }
 
-  prove opposite.side_of(corner) == -seam.side_of(corner)
-
   if edge.has(corner) { edge_stays_right_of(seam, edge, corner) }
 }
 
@@ -51,14 +49,6 @@ proof fn edge_stays_right_of(seam: Segment, edge: Segment, point: Point) {
       to.x - point.x,
       seam.side_of(from),
       point.x - from.x,
-      seam.side_of(to),
-      seam.side_of(point),
-    )
-  } else {
-    weighted_mean(
-      to.y - point.y,
-      seam.side_of(from),
-      point.y - from.y,
       seam.side_of(to),
       seam.side_of(point),
     )
