@@ -75,13 +75,17 @@ fn joining_part(pattern: Pattern) -> Html {
 }
 
 fn picture(inner_width: F64, inner_height: F64, shapes: List<Html>) -> Html {
-  width = inner_width + 2.0 * margin
-  height = inner_height + 2.0 * margin
+  width = with_margins(inner_width)
+  height = with_margins(inner_height)
   """
     <svg xmlns="http://www.w3.org/2000/svg" width="{(width / inch).to_fixed(4)}in" height="{(height / inch).to_fixed(4)}in" viewBox="0 0 {width.to_fixed(2)} {height.to_fixed(2)}" stroke-linejoin="round" text-anchor="middle">
     {shapes}</svg>
     """
 }
+
+// A length is printed twice, in inches and in the view box. It's rounded here, just once, because a
+// browser would scale the whole picture if the two were rounded differently.
+fn with_margins(length: F64) -> F64 { ((length + 2.0 * margin) * 100.0).round() / 100.0 }
 
 fn View.place(self, point: Point) -> (F64, F64) {
   (margin + F64(point.x - @origin.x) * @across, margin + F64(point.y - @origin.y) * @down)

@@ -1,4 +1,7 @@
+import ./block { Block, Length }
 import ./drawing
+import ./printout { Label, Picture, Place, Printout, Shape, is_near, tolerance_at }
+import ./samples { slashed_block }
 import ./search { find_plan }
 
 fn page_for(text: Str, finished_width: Inches) -> Text {
@@ -30,4 +33,151 @@ test "only a block of several sections has a joining order" {
   expect page_for(house, 6)
     .contains("<li>Sew C to D.</li>\n<li>Sew B to C-D.</li>\n<li>Sew A to B-D.</li>")
   expect not page_for(flag, 6).contains("Joining order")
+}
+
+test "the bar that checks the printer is one inch long" {
+  bar = Printout.new(page_for(flag, each(1, 6, 20))).pictures[1]
+  expect bar.width == 1.0
+  expect bar.shapes.map(shape => shape.corners.map(corner => corner.x)) == [[0.0, 1.0, 1.0, 0.0]]
+  expect bar.shapes[0].fill == "black" and bar.shapes[0].corners[2].y == bar.height
+}
+
+test "a label is in the middle of its patch, and large enough to read" {
+  page = page_for(flag, 8)
+  expect page.contains(`<text x="761.33" y="166.93" font-size="16.00">A1</text>`)
+  expect page.contains(`<text x="378.00" y="233.60" font-size="16.00">A2</text>`)
+}
+
+// The space between a picture's edge and its patches, in inches.
+const blank_edge = 0.28
+
+// Where the patches of the drawing belong on paper, at this many inches to a square. This works
+// from the drawing, and not from the Pattern.
+fn outlines_on_paper(
+  block: Block,
+  ids: [Size],
+  scale: F64,
+  is_mirrored: Bool,
+) -> List<List<Place>> {
+  outlines = ids.map(
+    id => block.patches[id].outline.corners.map(
+      corner => (if is_mirrored { -corner.x } else { corner.x }, corner.y)
+    )
+  )
+
+  corners = outlines.flat_map(outline => outline)
+  left = corners.map(corner => corner.0).min() else panic("it has corners")
+  top = corners.map(corner => corner.1).min() else panic("it has corners")
+  outlines.map(outline => outline.map(((x, y)) => Place {
+    x: blank_edge + F64(x - left) * scale,
+    y: blank_edge + F64(y - top) * scale,
+  }))
+}
+
+fn follows(shape: Shape, outline: [Place]) -> Bool {
+  shape.corners.size == outline.size and every index, corner in shape.corners {
+    is_near(corner.x, outline[index].x) and is_near(corner.y, outline[index].y)
+  }
+}
+
+// The outline is convex, and may go round either way.
+fn is_within(place: Place, outline: [Place]) -> Bool {
+  distances = List.filled_by(outline.size, index => {
+    from = outline[index]
+    to = outline[(index + 1) % outline.size]
+    ((to.x - from.x) * (place.y - from.y) - (to.y - from.y) * (place.x - from.x))
+      / (to.x - from.x).hypot(to.y - from.y)
+  })
+
+  tolerance = tolerance_at(outline.sum(corner => corner.x + corner.y))
+  distances.all(distance => distance >= -tolerance)
+    or distances.all(distance => distance <= tolerance)
+}
+
+// A capital or a digit is about 0.6 of its size wide, and 0.7 of it tall.
+fn fits_in(label: Label, outline: [Place]) -> Bool {
+  Place { x, y } = label.place
+  reach = 0.3 * label.size * F64(label.text.size)
+  [x - reach, x + reach].all(
+    end => [y, y - 0.7 * label.size].all(height => is_within(Place { x: end, y: height }, outline))
+  )
+}
+
+// The patches are the last shapes to be painted, so that nothing covers a sewing line.
+fn expect_patches(picture: Picture, outlines: [List<Place>], labels: [Text]) {
+  expect picture.labels.map(label => label.text) == labels
+  for index, shape in picture.shapes.last_items(outlines.size) {
+    expect follows(shape, outlines[index])
+    expect shape.fill != "none" and is_near(shape.line_width, 0.01)
+    expect fits_in(picture.labels[index], outlines[index])
+  }
+
+  corners = outlines.flat_map(outline => outline)
+  expect corners.map(corner => corner.x).max() is some(right)
+    and is_near(picture.width, right + blank_edge)
+  expect corners.map(corner => corner.y).max() is some(bottom)
+    and is_near(picture.height, bottom + blank_edge)
+}
+
+// The allowance is the outer half of a thick line, and none of it may fall outside the picture. A
+// pointed join would reach farther than a quarter inch.
+fn expect_allowances(picture: Picture, outlines: [List<Place>]) {
+  expect picture.shapes.size == 2 * outlines.size and picture.has_round_joins
+  for index, outline in outlines {
+    band = picture.shapes[index]
+    expect follows(band, outline) and is_near(band.line_width, 0.5)
+    for Place { x, y } in band.corners {
+      expect x >= 0.25 and x + 0.25 <= picture.width + tolerance_at(x)
+      expect y >= 0.25 and y + 0.25 <= picture.height + tolerance_at(y)
+    }
+  }
+}
+
+fn expect_true_page(block: Block, finished_width: Inches) {
+  plan = find_plan(block)
+  pattern = Pattern.new(block, plan)
+  printout = Printout.new(page(pattern, finished_width).text())
+  expect printout.pictures.size == 2 + plan.sections.size
+
+  scale = F64(finished_width.units) / 1000.0 / F64(block.width)
+  var all_labels = List<Text>()
+  for index, section in plan.sections {
+    letter = pattern.sections[index].letter
+    labels = List.filled_by(section.patches.size, at => "{letter}{at + 1}")
+    outlines = outlines_on_paper(block, section.patches, scale, is_mirrored: true)
+    expect_patches(printout.pictures[2 + index], outlines, labels)
+    expect_allowances(printout.pictures[2 + index], outlines)
+
+    order =
+      List.filled_by(labels.size, at => "{labels[at]} {block.patches[section.patches[at]].name}")
+    expect printout.headings[index] == "Section {letter}"
+    expect printout.paragraphs[2 + index] == "Sew in this order: {order.join(", ")}."
+    all_labels.append(labels)
+  }
+
+  // The front view is three inches along its longer side.
+  all_ids = plan.sections.flat_map(section => section.patches)
+  front_scale = 3.0 / F64(max(block.width, block.height))
+  front = outlines_on_paper(block, all_ids, front_scale, is_mirrored: false)
+  expect printout.pictures[0].shapes.size == block.patches.size
+  expect_patches(printout.pictures[0], front, all_labels)
+
+  expect printout.steps == pattern.joins.map(join => "Sew {join.first} to {join.second}.")
+}
+
+test "the house's page measures true, though its sections aren't at the top left" {
+  expect_true_page(drawing.parse(house), each(0.5, 6, 7.125, 48))
+}
+
+test "a picture whose size is a tie for rounding isn't scaled" {
+  expect_true_page(slashed_block(31_050, 1_000_000, 0), 0.001)
+}
+
+test "any block's page measures true" (
+  width: Length,
+  height: Length,
+  seed: u64,
+  finished_width: Inches,
+) {
+  expect_true_page(slashed_block(width, height, seed), finished_width)
 }
