@@ -4,6 +4,8 @@ import ./block { Block, Length, PatchId }
 import ./geometry { Point, Segment }
 import ./plan { Join, Plan, Section }
 
+part proofs/pattern
+
 // The label is the section's letter and the patch's number, such as B2. The first patch of a
 // section has no seam.
 pub data PatternPatch { label: Text, name: Text, corners: List<Point>, seam: Segment? }
@@ -21,11 +23,22 @@ pub data Pattern {
 }
 
 pub fn Pattern.new(block: Block, plan: Plan) -> Pattern {
-  // Each section shows its own patches, in sewing order, and each of them is mirrored.
+  claim result.width == block.width and result.height == block.height
+
+  // Each section has its letter, and shows its own patches, numbered in sewing order. Each patch is
+  // mirrored, and so is the seam that adds it.
   claim result.sections.size == plan.sections.size
   claim every index, section in plan.sections {
-    shows_section(result.sections[index], block, section)
+    result.sections[index].letter == letters(index)
+      and shows_section(result.sections[index], block, section)
   }
+
+  // The joins are the plan's, in order. Each names its two pieces, and its seam is mirrored.
+  claim result.joins.size == plan.joins.size
+  claim every index, join in plan.joins { shows_join(result.joins[index], block.width, join) }
+
+  // A label never stands for two patches.
+  claim has_distinct_labels(result.sections) by { labels_are_distinct(result.sections) }
 
   Pattern {
     width: block.width,
@@ -51,21 +64,70 @@ pub fn PatternSection.bounds(self) -> (Point, Point) {
 
 spec fn shows_section(drawn: PatternSection, block: Block, section: Section) -> Bool {
   drawn.patches.size == section.patches.size
-    and every index, id in section.patches { shows_patch(drawn.patches[index], block, id) }
+    and is_numbered(drawn)
+    and drawn.patches[0].seam is none
+    and (every index, id in section.patches { shows_patch(drawn.patches[index], block, id) })
+    and every index, seam in section.seams {
+      drawn.patches[index + 1].seam is some(shown) and mirrors_seam(shown, block.width, seam)
+    }
 }
 
-// Each corner is as far from the right edge as it was from the left, and at the same height.
+spec fn is_numbered(drawn: PatternSection) -> Bool {
+  every index, patch in drawn.patches { patch.label == drawn.letter + signed_decimal(index + 1) }
+}
+
 spec fn shows_patch(drawn: PatternPatch, block: Block, id: PatchId) -> Bool {
   id < block.patches.size
     and drawn.name == block.patches[id].name
     and drawn.corners.size == block.patches[id].outline.corners.size
     and every index, corner in block.patches[id].outline.corners {
-      drawn.corners[index].x + corner.x == block.width and drawn.corners[index].y == corner.y
+      mirrors(drawn.corners[index], block.width, corner)
     }
 }
 
+spec fn shows_join(drawn: PatternJoin, width: Length, join: Join) -> Bool {
+  names_piece(drawn.first, join.start, join.middle - 1)
+    and names_piece(drawn.second, join.middle, join.end - 1)
+    and mirrors_seam(drawn.seam, width, join.seam)
+}
+
+// The point is as far from the right edge as it was from the left, and at the same height.
+spec fn mirrors(drawn: Point, width: Length, point: Point) -> Bool {
+  drawn.x + point.x == width and drawn.y == point.y
+}
+
+// A seam can be sewn from either end.
+spec fn mirrors_seam(drawn: Segment, width: Length, seam: Segment) -> Bool {
+  (mirrors(drawn.from, width, seam.from) and mirrors(drawn.to, width, seam.to))
+    or (mirrors(drawn.from, width, seam.to) and mirrors(drawn.to, width, seam.from))
+}
+
+spec fn names_piece(name: [u8], first: Int, last: Int) -> Bool {
+  name == if first == last { letters(first) } else { letters(first) + "-" + letters(last) }
+}
+
+spec fn letters(index: Int) -> [u8] {
+  claim every letter in result { 'A' <= letter <= 'Z' }
+  claim (result.size > 0) == (index >= 0)
+
+  if index < 0 { return [] }
+  letters(index / 26 - 1) + ["ABCDEFGHIJKLMNOPQRSTUVWXYZ".bytes[index % 26]]
+}
+
+spec fn has_distinct_labels(sections: [PatternSection]) -> Bool {
+  every first, one in sections {
+    every second, other in sections {
+      every at, patch in one.patches {
+        every other_at, other_patch in other.patches {
+          if patch.label == other_patch.label { first == second and at == other_at }
+        }
+      }
+    }
+  }
+}
+
 fn draw_section(block: Block, section: Section, letter: Str) -> PatternSection {
-  claim shows_section(result, block, section)
+  claim result.letter == letter and shows_section(result, block, section)
 
   patches = List.filled_by(section.patches.size, index => {
     patch = block.patches[section.patches[index]]
@@ -81,6 +143,8 @@ fn draw_section(block: Block, section: Section, letter: Str) -> PatternSection {
 }
 
 fn draw_join(width: Length, join: Join) -> PatternJoin {
+  claim shows_join(result, width, join)
+
   PatternJoin {
     first: piece_name(join.start, join.middle),
     second: piece_name(join.middle, join.end),
@@ -100,6 +164,8 @@ fn piece_name(start: Size, end: Size) -> Text {
 
 // After Z come AA, AB and so on.
 fn letter_of(index: Size) -> Text {
+  claim result == letters(index)
+
   last = Char(u8(Int('A') + index % 26))
   if index < 26 { "{last}" } else { "{letter_of(index / 26 - 1)}{last}" }
 }
