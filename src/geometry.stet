@@ -1,4 +1,5 @@
 // Exact geometry on graph paper. x counts squares from the left, and y counts them from the top.
+part proofs/geometry
 
 // The limit keeps every product of two coordinates far inside an Int.
 pub const max_coordinate = 1_000_000
@@ -70,4 +71,26 @@ pub fn Segment.touches(self, other: Segment) -> Bool {
 
 fn Segment.separates(self, first: Point, second: Point) -> Bool {
   @side_of(first).sign() * @side_of(second).sign() < 0
+}
+
+// For claims: any place on the paper, even between its lines. It's at x / parts, y / parts.
+pub spec data Spot { x: Int, y: Int, parts: Int } where parts > 0
+
+pub spec fn Spot.at(point: Point) -> Spot { Spot { x: point.x, y: point.y, parts: 1 } }
+
+// This has the same sign as `side_of`.
+pub spec fn Spot.side(self, segment: Segment) -> Int {
+  Segment { from, to } = segment
+  (to.x - from.x) * (@y - from.y * @parts) - (to.y - from.y) * (@x - from.x * @parts)
+}
+
+pub spec fn Spot.is_on(self, segment: Segment) -> Bool {
+  Segment { from, to } = segment
+  @side(segment) == 0
+    and is_between(from.x * @parts, @x, to.x * @parts)
+    and is_between(from.y * @parts, @y, to.y * @parts)
+}
+
+spec fn is_between(first: Int, middle: Int, last: Int) -> Bool {
+  first <= middle <= last or last <= middle <= first
 }

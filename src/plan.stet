@@ -1,7 +1,7 @@
 // A sewing order, and the check that decides whether one is right. The search only proposes an
 // order. The check works from the patches' outlines, and not from the borders that the search uses.
 import ./block { Block, PatchId }
-import ./geometry { Point, Segment }
+import ./geometry { Point, Segment, Spot }
 import ./polygon { Polygon }
 
 part proofs/plan
@@ -94,6 +94,11 @@ fn is_whole_border(block: Block, left: [PatchId], right: [PatchId], seam: Segmen
     )
   }
 
+  // The seam is the whole of the pieces' shared border, and no more than that.
+  claim if result { is_seam_between(block, left, right, seam) } by {
+    if result { pieces_meet_only_on(seam, block, left, right) }
+  }
+
   seam.from != seam.to
     and stays_right_of(block, left, seam.reversed())
     and stays_right_of(block, right, seam)
@@ -112,16 +117,66 @@ fn is_right_or_on(seam: Segment, point: Point) -> Bool {
   seam.side_of(point) > 0 or seam.has(point)
 }
 
-// The piece's edges take up the whole seam. Patches don't overlap, so it's enough to add them up.
+// The piece's edges lead from one end of the seam to the other. Adding up their lengths
+// would be wrong if patches overlapped.
 fn runs_along(block: Block, piece: [PatchId], seam: Segment) -> Bool {
-  var covered = 0
+  claim every spot: Spot {
+    if result and seam.from != seam.to and spot.is_on(seam) { reaches(block, piece, spot) }
+  }
+
+  edges = edges_within(block, piece, seam).sorted_by(edge => edge.ascending().from)
+  is_chain_along(edges, seam)
+}
+
+fn edges_within(block: Block, piece: [PatchId], seam: Segment) -> List<Segment> {
+  claim every edge in result { seam.covers(edge) and has_edge(block, piece, edge) }
+
+  var edges = List<Segment>()
   for id in piece {
+    invariant every edge in edges { seam.covers(edge) and has_edge(block, piece, edge) }
+
     for side in block.patches[id].outline.sides() {
-      if seam.covers(side) { covered += side.grid_length() }
+      invariant every edge in edges { seam.covers(edge) and has_edge(block, piece, edge) }
+
+      if seam.covers(side) { edges.push(side) }
     }
   }
 
-  covered == seam.grid_length()
+  edges
+}
+
+fn is_chain_along(edges: [Segment], seam: Segment) -> Bool {
+  proved require every edge in edges { seam.covers(edge) }
+  claim every spot: Spot {
+    if result and seam.from != seam.to and spot.is_on(seam) {
+      any edge in edges { spot.is_on(edge) }
+    }
+  } by {
+    if spot.is_on(seam) { geometry.on_is_in_order(seam, spot) }
+  }
+
+  var reached = seam.ascending().from
+  for edge in edges {
+    invariant is_covered_up_to(edges, seam, reached)
+
+    if edge.ascending().from != reached { return false }
+    proof edge_covers_more(edges, seam, edge)
+    reached = edge.ascending().to
+  }
+
+  reached == seam.ascending().to
+}
+
+spec fn has_edge(block: Block, piece: [PatchId], edge: Segment) -> Bool {
+  any id in piece {
+    id < block.patches.size and block.patches[id].outline.edges().has(edge)
+  }
+}
+
+spec fn reaches(block: Block, piece: [PatchId], spot: Spot) -> Bool {
+  any id in piece {
+    id < block.patches.size and block.patches[id].outline.passes_through(spot)
+  }
 }
 
 spec fn meet_only_on(seam: Segment, first: Polygon, second: Polygon) -> Bool {
@@ -132,4 +187,24 @@ spec fn meet_only_on(seam: Segment, first: Polygon, second: Polygon) -> Bool {
       }
     }
   }
+}
+
+// The seam has one piece on each side of its line. Their outlines meet at every spot of the seam,
+// and nowhere else.
+pub spec fn is_seam_between(
+  block: Block,
+  left: [PatchId],
+  right: [PatchId],
+  seam: Segment,
+) -> Bool {
+  seam.from != seam.to
+    and (every id in left {
+      id < block.patches.size and block.patches[id].outline.is_left_of(seam)
+    })
+    and (every id in right {
+      id < block.patches.size and block.patches[id].outline.is_right_of(seam)
+    })
+    and every spot: Spot {
+      spot.is_on(seam) == (reaches(block, left, spot) and reaches(block, right, spot))
+    }
 }

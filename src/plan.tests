@@ -39,6 +39,12 @@ test "pieces that don't meet have no border" {
   expect not is_whole_border(strips, [0], [2], segment(x, 1, x, 0))
 }
 
+test "edges that overlap don't make up for a stretch of the seam that's left open" {
+  expect not is_whole_border(four_patch(), [0, 0], [2, 2], across.seam)
+  expect not is_whole_border(four_patch(), [0, 1], [3, 3], across.seam)
+  expect is_whole_border(four_patch(), [1, 0], [3, 2], across.seam)
+}
+
 test "every join is needed, and comes after the joins that make its pieces" {
   sections = [alone(0), alone(1), bottom]
   row = Join { start: 0, middle: 1, end: 2, seam: segment(1, 1, 1, 0) }

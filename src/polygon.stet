@@ -1,5 +1,5 @@
 // The outline of one patch.
-import ./geometry { Point, Segment }
+import ./geometry { Point, Segment, Spot }
 
 // The outline never touches itself. It runs clockwise, so that the inside is to the right of every
 // side, and it turns at every corner.
@@ -28,7 +28,32 @@ pub fn Polygon.new(points: [Point]) -> Polygon {
   Polygon { corners }
 }
 
-pub fn Polygon.sides(self) -> List<Segment> { sides_of(@corners) }
+pub fn Polygon.sides(self) -> List<Segment> {
+  claim result == @edges()
+
+  sides_of(@corners)
+}
+
+// For claims: the segment from each corner to the next, and from the last to the first.
+pub spec fn Polygon.edges(self) -> [Segment] {
+  range_list(0, @corners.size).map(index => Segment {
+    from: @corners[index],
+    to: @corners[if index + 1 < @corners.size { index + 1 } else { 0 }],
+  })
+}
+
+pub spec fn Polygon.passes_through(self, spot: Spot) -> Bool {
+  any edge in @edges() { spot.is_on(edge) }
+}
+
+// A polygon that only touches the segment's line is still on one side of it.
+pub spec fn Polygon.is_left_of(self, segment: Segment) -> Bool {
+  every corner in @corners { Spot.at(corner).side(segment) <= 0 }
+}
+
+pub spec fn Polygon.is_right_of(self, segment: Segment) -> Bool {
+  every corner in @corners { Spot.at(corner).side(segment) >= 0 }
+}
 
 // Twice the area is always a whole number.
 pub fn Polygon.double_area(self) -> Int { signed_double_area(@corners) }

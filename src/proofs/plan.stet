@@ -33,31 +33,74 @@ proof fn corner_meets_edge(seam: Segment, opposite: Segment, edge: Segment, corn
   require is_right_or_on(opposite, corner)
   claim if edge.has(corner) { seam.has(corner) and opposite.has(corner) }
 
-  if edge.has(corner) { edge_stays_right_of(seam, edge, corner) }
+  if edge.has(corner) { edge_stays_right_of(seam, edge, Spot.at(corner)) }
 }
 
-proof fn edge_stays_right_of(seam: Segment, edge: Segment, point: Point) {
-  require is_right_or_on(seam, edge.from), is_right_or_on(seam, edge.to), edge.has(point)
-  claim is_right_or_on(seam, point)
+proof fn edge_stays_right_of(seam: Segment, edge: Segment, spot: Spot) {
+  require is_right_or_on(seam, edge.from), is_right_or_on(seam, edge.to), spot.is_on(edge)
+  claim spot.side(seam) > 0 or spot.is_on(seam)
 
-  // The point's distance from the seam is a weighted mean of the distances of the edge's ends.
-  Segment { from, to } = edge
-  if point == from or point == to { return }
-  if from.x != to.x {
-    prove point.x != from.x and point.x != to.x
-    weighted_mean(
-      to.x - point.x,
-      seam.side_of(from),
-      point.x - from.x,
-      seam.side_of(to),
-      seam.side_of(point),
-    )
+  geometry.edge_stays_right(seam, edge, spot)
+  if spot.side(seam) > 0 { return }
+  if spot.is_at(edge.from) {
+    geometry.covered_spot(seam, Segment { from: edge.from, to: edge.from }, spot)
+  } else if spot.is_at(edge.to) {
+    geometry.covered_spot(seam, Segment { from: edge.to, to: edge.to }, spot)
+  } else {
+    geometry.covered_spot(seam, edge, spot)
   }
 }
 
-proof fn weighted_mean(first_weight: Int, first: Int, second_weight: Int, second: Int, mean: Int) {
-  require (first_weight > 0 and second_weight > 0) or (first_weight < 0 and second_weight < 0)
-  require (first_weight + second_weight) * mean == first_weight * first + second_weight * second
-  require first >= 0, second >= 0
-  claim mean > 0 or (mean == 0 and first == 0 and second == 0)
+spec fn keeps_right(block: Block, piece: [PatchId], seam: Segment) -> Bool {
+  every id in piece {
+    id < block.patches.size
+      and every corner in block.patches[id].outline.corners { is_right_or_on(seam, corner) }
+  }
+}
+
+proof fn piece_stays_right_of(seam: Segment, block: Block, piece: [PatchId], spot: Spot) {
+  require keeps_right(block, piece, seam), reaches(block, piece, spot)
+  claim spot.side(seam) > 0 or spot.is_on(seam)
+
+  prove every id in piece {
+    every edge in block.patches[id].outline.edges() {
+      if spot.is_on(edge) { spot.side(seam) > 0 or spot.is_on(seam) }
+    }
+  } by {
+    edge_stays_right_of(seam, edge, spot)
+  }
+}
+
+proof fn pieces_meet_only_on(seam: Segment, block: Block, left: [PatchId], right: [PatchId]) {
+  require keeps_right(block, left, seam.reversed()), keeps_right(block, right, seam)
+  claim every spot: Spot {
+    if reaches(block, left, spot) and reaches(block, right, spot) { spot.is_on(seam) }
+  } by {
+    piece_stays_right_of(seam.reversed(), block, left, spot)
+    piece_stays_right_of(seam, block, right, spot)
+    geometry.either_way(seam, spot)
+  }
+}
+
+spec fn is_covered_up_to(edges: [Segment], seam: Segment, end: Point) -> Bool {
+  seam.from == seam.to or end == seam.ascending().from or every spot: Spot {
+    if spot.is_on(seam) and not spot.is_after(end) {
+      any edge in edges { spot.is_on(edge) }
+    }
+  }
+}
+
+proof fn edge_covers_more(edges: [Segment], seam: Segment, edge: Segment) {
+  require edges.has(edge), seam.covers(edge), is_covered_up_to(edges, seam, edge.ascending().from)
+  claim is_covered_up_to(edges, seam, edge.ascending().to)
+
+  if seam.from == seam.to { return }
+  prove every spot: Spot {
+    if spot.is_on(seam) and not spot.is_after(edge.ascending().to) {
+      any each in edges { spot.is_on(each) }
+    }
+  } by {
+    geometry.on_is_in_order(seam, spot)
+    if not spot.is_before(edge.ascending().from) { geometry.in_order_is_on(seam, edge, spot) }
+  }
 }

@@ -1,0 +1,130 @@
+// Facts about spots and lines.
+part of geometry
+
+// Spots are ordered as points are.
+pub spec fn Spot.is_after(self, point: Point) -> Bool {
+  @x > point.x * @parts or (@x == point.x * @parts and @y > point.y * @parts)
+}
+
+pub spec fn Spot.is_before(self, point: Point) -> Bool {
+  @x < point.x * @parts or (@x == point.x * @parts and @y < point.y * @parts)
+}
+
+pub spec fn Spot.is_at(self, point: Point) -> Bool {
+  @x == point.x * @parts and @y == point.y * @parts
+}
+
+// Along one line, a segment has all the spots that are in order between its ends.
+pub proof fn in_order_is_on(line: Segment, edge: Segment, spot: Spot) {
+  require line.from != line.to, spot.side(line) == 0
+  require line.side_of(edge.from) == 0, line.side_of(edge.to) == 0
+  require not spot.is_before(edge.ascending().from), not spot.is_after(edge.ascending().to)
+  claim spot.is_on(edge)
+
+  Segment { from, to } = edge.ascending()
+  x = spot.x - from.x * spot.parts
+  y = spot.y - from.y * spot.parts
+  both_parallel(
+    line.to.x - line.from.x,
+    line.to.y - line.from.y,
+    to.x - from.x,
+    to.y - from.y,
+    x,
+    y,
+  )
+  if from.x != to.x {
+    in_proportion(to.x - from.x, to.y - from.y, x, y, spot.parts)
+  }
+
+  prove spot.is_on(Segment { from, to })
+}
+
+proof fn both_parallel(x: Int, y: Int, first_x: Int, first_y: Int, second_x: Int, second_y: Int) {
+  require x != 0 or y != 0
+  require x * first_y == y * first_x, x * second_y == y * second_x
+  claim first_x * second_y == first_y * second_x
+
+  prove x * (first_x * second_y - first_y * second_x) == 0
+  prove y * (first_x * second_y - first_y * second_x) == 0
+}
+
+proof fn in_proportion(across: Int, down: Int, x: Int, y: Int, parts: Int) {
+  require across > 0, 0 <= x <= across * parts, across * y == down * x
+  claim is_between(0, y, down * parts)
+
+  prove across * (down * parts - y) == down * (across * parts - x)
+}
+
+// An edge whose ends are to the right of a line stays there. It can only touch the line at an end,
+// unless it lies along it.
+pub proof fn edge_stays_right(line: Segment, edge: Segment, spot: Spot) {
+  require spot.is_on(edge), line.side_of(edge.from) >= 0, line.side_of(edge.to) >= 0
+  claim spot.side(line) >= 0
+  claim if spot.side(line) == 0 {
+    (line.side_of(edge.from) == 0 or spot.is_at(edge.to))
+      and (line.side_of(edge.to) == 0 or spot.is_at(edge.from))
+  }
+
+  // The spot's distance from the line is a weighted mean of the distances of the edge's ends.
+  Segment { from, to } = edge
+  first = line.side_of(from) * spot.parts
+  second = line.side_of(to) * spot.parts
+  prove first >= 0 and second >= 0
+  if spot.is_at(from) {
+    prove spot.side(line) == first
+  } else if spot.is_at(to) {
+    prove spot.side(line) == second
+  } else if from.x != to.x {
+    prove spot.x != from.x * spot.parts and spot.x != to.x * spot.parts
+    weighted_mean(
+      to.x * spot.parts - spot.x,
+      first,
+      spot.x - from.x * spot.parts,
+      second,
+      spot.side(line),
+    )
+  } else {
+    prove spot.x == from.x * spot.parts
+    weighted_mean(
+      to.y * spot.parts - spot.y,
+      first,
+      spot.y - from.y * spot.parts,
+      second,
+      spot.side(line),
+    )
+  }
+}
+
+proof fn weighted_mean(first_weight: Int, first: Int, second_weight: Int, second: Int, mean: Int) {
+  require (first_weight > 0 and second_weight > 0) or (first_weight < 0 and second_weight < 0)
+  require (first_weight + second_weight) * mean == first_weight * first + second_weight * second
+  require first >= 0, second >= 0
+  claim mean > 0 or (mean == 0 and first == 0 and second == 0)
+}
+
+pub proof fn covered_spot(seam: Segment, edge: Segment, spot: Spot) {
+  require seam.covers(edge), spot.is_on(edge)
+  claim spot.is_on(seam)
+
+  edge_stays_right(seam, edge, spot)
+  scaled_between(seam.from.x, edge.from.x, seam.to.x, spot.parts)
+  scaled_between(seam.from.y, edge.from.y, seam.to.y, spot.parts)
+  scaled_between(seam.from.x, edge.to.x, seam.to.x, spot.parts)
+  scaled_between(seam.from.y, edge.to.y, seam.to.y, spot.parts)
+  edge_stays_right(seam.reversed(), edge, spot)
+}
+
+proof fn scaled_between(first: Int, middle: Int, last: Int, parts: Int) {
+  require is_between(first, middle, last), parts > 0
+  claim is_between(first * parts, middle * parts, last * parts)
+}
+
+pub proof fn on_is_in_order(segment: Segment, spot: Spot) {
+  require spot.is_on(segment)
+  claim not spot.is_before(segment.ascending().from) and not spot.is_after(segment.ascending().to)
+}
+
+pub proof fn either_way(segment: Segment, spot: Spot) {
+  claim spot.side(segment.reversed()) == -spot.side(segment)
+  claim spot.is_on(segment.reversed()) == spot.is_on(segment)
+}
