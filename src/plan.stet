@@ -35,11 +35,56 @@ pub fn Plan.checked(block: Block, sections: [Section], joins: [Join]) -> Plan? {
 
   claim if result is not none { makes_one_piece(sections.size, joins) }
 
+  // The same rules, in terms that share no code with the check.
+  claim if result is not none { is_sewable(block, sections, joins) }
+
   is_right = uses_each_once(patches_in(sections), block.patches.size)
     and makes_one_piece(sections.size, joins)
     and sections.all(section => has_right_seams(block, section))
     and joins.all(join => has_right_seam(block, sections, join))
   if is_right { Plan { sections, joins } } else { none }
+}
+
+// Every patch is used once, each step is one straight seam, and the joins end in one piece.
+pub spec fn is_sewable(block: Block, sections: [Section], joins: [Join]) -> Bool {
+  piece_of(sections).size == block.patches.size
+    and (every id in 0..block.patches.size { piece_of(sections).count_of(id) == 1 })
+    and (every section in sections { is_one_paper(block, section) })
+    and (every join in joins { is_straight_join(block, sections, join) })
+    and joins.size == sections.size - 1
+    and assembles(joins, joins.size, 0, sections.size)
+}
+
+pub spec fn piece_of(sections: [Section]) -> [PatchId] {
+  sections.flat_map(section => section.patches)
+}
+
+pub spec fn is_one_paper(block: Block, section: Section) -> Bool {
+  every index, seam in section.seams {
+    is_seam_between(block, section.patches[..index + 1], [section.patches[index + 1]], seam)
+  }
+}
+
+pub spec fn is_straight_join(block: Block, sections: [Section], join: Join) -> Bool {
+  join.end <= sections.size
+    and is_seam_between(
+      block,
+      piece_of(sections[join.start..join.middle]),
+      piece_of(sections[join.middle..join.end]),
+      join.seam,
+    )
+}
+
+// The first `count` joins make one piece of the sections `start..end`.
+pub spec fn assembles(joins: [Join], count: Int, start: Int, end: Int) -> Bool {
+  decreases count
+
+  end == start + 1 or any index in 0..min(count, joins.size) {
+    joins[index].start == start
+      and joins[index].end == end
+      and assembles(joins, index, start, joins[index].middle)
+      and assembles(joins, index, joins[index].middle, end)
+  }
 }
 
 fn patches_in(sections: [Section]) -> List<PatchId> {
@@ -53,6 +98,12 @@ fn uses_each_once(used: [PatchId], patch_count: Size) -> Bool {
 // Each join takes two pieces that exist by then, and the last one makes the whole block. That needs
 // a join between every two sections, so there's none to spare for using a piece twice.
 fn makes_one_piece(section_count: Size, joins: [Join]) -> Bool {
+  claim if result {
+    joins.size == section_count - 1 and assembles(joins, joins.size, 0, section_count)
+  } by {
+    if result { made_is_assembled(joins, joins.size, 0, section_count) }
+  }
+
   joins.size + 1 == section_count
     and is_made(joins, 0, section_count)
     and every index, join in joins {
@@ -66,12 +117,16 @@ fn is_made(done: [Join], start: Size, end: Size) -> Bool {
 }
 
 fn has_right_seams(block: Block, section: Section) -> Bool {
+  claim if result { is_one_paper(block, section) }
+
   every index, seam in section.seams {
     is_whole_border(block, section.patches[..index + 1], [section.patches[index + 1]], seam)
   }
 }
 
 fn has_right_seam(block: Block, sections: [Section], join: Join) -> Bool {
+  claim if result { is_straight_join(block, sections, join) }
+
   left = patches_in(sections[join.start..join.middle])
   right = patches_in(sections[join.middle..join.end])
   is_whole_border(block, left, right, join.seam)

@@ -104,3 +104,19 @@ proof fn edge_covers_more(edges: [Segment], seam: Segment, edge: Segment) {
     if not spot.is_before(edge.ascending().from) { geometry.in_order_is_on(seam, edge, spot) }
   }
 }
+
+proof fn made_is_assembled(joins: [Join], count: Size, start: Size, end: Size) {
+  require joins.size <= 1 << 48, count <= joins.size, is_made(joins[..count], start, end)
+  require every index, join in joins {
+    is_made(joins[..index], join.start, join.middle)
+      and is_made(joins[..index], join.middle, join.end)
+  }
+
+  claim assembles(joins, count, start, end)
+  decreases count
+
+  if joins[..count].find_where(join => join.start == start and join.end == end) is some(index) {
+    made_is_assembled(joins, index, start, joins[index].middle)
+    made_is_assembled(joins, index, joins[index].middle, end)
+  }
+}
