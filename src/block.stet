@@ -1,6 +1,8 @@
 // A block: a rectangle, and patches that fill it exactly.
-import ./geometry { Coordinate, Line, Point, Segment }
+import ./geometry { Coordinate, Line, Point, Segment, Spot }
 import ./polygon { Polygon }
+
+part proofs/block
 
 pub type Length = Coordinate where it >= 1
 
@@ -24,6 +26,24 @@ pub type Block {
     every corner in patch.outline.corners { corner.x <= @width and corner.y <= @height }
   }
   claim @patches.sum(patch => patch.outline.double_area()) == 2 * @width * @height
+
+  // There's no gap and no overlap.
+  claim cover_once(@width, @height, @patches)
+
+// Between them, the outlines go round each spot of the block just once, and round no other spot.
+pub spec fn cover_once(width: Length, height: Length, patches: [Patch]) -> Bool {
+  every spot: Spot {
+    layers_at(patches, spot) == if is_in_block(width, height, spot) { 1 } else { 0 }
+  }
+}
+
+pub spec fn layers_at(patches: [Patch], spot: Spot) -> Int {
+  patches.sum(patch => patch.outline.turns_round(spot))
+}
+
+pub spec fn is_in_block(width: Length, height: Length, spot: Spot) -> Bool {
+  0 <= spot.x < width * spot.parts and 0 <= spot.y < height * spot.parts
+}
 
 pub type Misfit =
   | outside(name: Text, corner: Point)
@@ -51,7 +71,12 @@ pub fn Block.new(width: Length, height: Length, take patches: List<Patch>) -> Bl
 type Owner = patch(PatchId) | surround
 
 // The owner is to the right of the segment.
-data Edge { segment: Segment, owner: Owner }
+type Edge { segment: Segment, line: Line, owner: Owner }
+  claim @line.has(@segment.from) and @line.has(@segment.to)
+
+fn Edge.new(segment: Segment, owner: Owner) -> Edge {
+  Edge { segment, line: segment.line(), owner }
+}
 
 // A part of a line, from one end of an edge to the next, and what lies on each side of it.
 data Stretch { segment: Segment, left: Owner? = none, right: Owner? = none }
@@ -60,9 +85,24 @@ data Stretch { segment: Segment, left: Owner? = none, right: Owner? = none }
 // edge has just one owner on each side, counting the block's surround as an owner, each point of
 // the block is covered exactly once.
 fn match_edges(width: Length, height: Length, patches: [Patch]) -> List<Border> {
+  claim if succeeds { cover_once(width, height, patches) }
+
   var borders = List<Border>(), loose = List<LooseEdge>()
-  for _, edges in edges_by_line(width, height, patches) {
-    for Stretch { segment, left, right } in stretches_of(edges, patches) {
+  lines = by_line(edges_of(width, height, patches))
+  for _, edges in lines {
+    invariant every each, group in lines {
+      _rest.has(each) or not loose.is_empty() or cancel_out(group)
+    }
+
+    stretches = stretches_of(edges, patches)
+    spec was_tight = loose.is_empty()
+    for index, Stretch { segment, left, right } in stretches {
+      invariant if loose.is_empty() {
+        was_tight and every stretch in stretches[..index] {
+          (stretch.left is none) == (stretch.right is none)
+        }
+      }
+
       match (left, right) {
         (some(:patch(left_id)), some(:patch(right_id))) => {
           borders.push(Border { segment, left: left_id, right: right_id })
@@ -80,7 +120,12 @@ fn match_edges(width: Length, height: Length, patches: [Patch]) -> List<Border> 
   borders
 }
 
-fn edges_by_line(width: Length, height: Length, patches: [Patch]) -> Map<Line, List<Edge>> {
+// Returns the edges of the patches, and those of the surround.
+fn edges_of(width: Length, height: Length, patches: [Patch]) -> List<Edge> {
+  claim every spot: Spot {
+    crossings(result, spot) == excess_at(width, height, patches, spot)
+  }
+
   rim = [
     Point { x: 0, y: 0 },
     Point { x: 0, y: height },
@@ -88,20 +133,47 @@ fn edges_by_line(width: Length, height: Length, patches: [Patch]) -> Map<Line, L
     Point { x: width, y: 0 },
   ]
 
-  var edges = List.filled_by(4, index => Edge {
-    segment: Segment { from: rim[index], to: rim[(index + 1) % 4] },
-    owner: :surround,
-  })
+  var edges = List.filled_by(
+    4,
+    index => Edge(Segment { from: rim[index], to: rim[(index + 1) % 4] }, :surround),
+  )
 
   for id, patch in patches {
-    for segment in patch.outline.sides() { edges.push(Edge { segment, owner: :patch(id) }) }
+    invariant every spot: Spot {
+      crossings(edges, spot) == excess_at(width, height, patches[..id], spot)
+    }
+
+    edges.append(patch.outline.sides().map(segment => Edge(segment, :patch(id))))
   }
 
-  edges.group_by(edge => edge.segment.line())
+  edges
 }
 
-// The edges all lie along one line.
+fn by_line(edges: [Edge]) -> Map<Line, List<Edge>> {
+  claim every line, group in result {
+    every edge in group { edge.line == line }
+  }
+
+  claim every spot: Spot {
+    result.entry_list().sum(entry => crossings(entry.value, spot)) == crossings(edges, spot)
+  }
+
+  lines = edges.group_by(edge => edge.line)
+  prove every spot: Spot {
+    lines.entry_list().sum(entry => crossings(entry.value, spot)) == crossings(edges, spot)
+  } by {
+    sum_by_groups(edges, edge => edge.line, lines, edge => spot.crossing(edge.segment))
+  }
+
+  lines
+}
+
 fn stretches_of(edges: [Edge], patches: [Patch]) -> List<Stretch> {
+  proved require every edge in edges { edge.line == edges[0].line }
+  claim if succeeds {
+    every spot: Spot { owned_crossings(result, spot) == crossings(edges, spot) }
+  }
+
   var ends = (edges.map(edge => edge.segment.from) + edges.map(edge => edge.segment.to)).sorted()
   ends.dedup()
 
@@ -109,9 +181,29 @@ fn stretches_of(edges: [Edge], patches: [Patch]) -> List<Stretch> {
     segment: Segment { from: ends[index], to: ends[index + 1] },
   })
 
-  for edge in edges {
+  prove every end in ends { edges[0].line.has(end) }
+  for done, edge in edges {
+    invariant run_between(stretches, ends)
+    invariant every spot: Spot {
+      owned_crossings(stretches, spot) == crossings(edges[..done], spot)
+    }
+
     Segment { from, to } = edge.segment.ascending()
-    for index in ends.partition_point(end => end < from)..ends.partition_point(end => end < to) {
+    prove ends.has(from) and ends.has(to)
+    start = ends.partition_point(end => end < from)
+    stop = ends.partition_point(end => end < to)
+    prove start < ends.size and ends[start] == from
+    prove stop < ends.size and ends[stop] == to
+    prove start <= stop
+    proof whole_edge(edge.segment)
+    for index in start..stop {
+      invariant run_between(stretches, ends)
+      invariant every spot: Spot {
+        owned_crossings(stretches, spot)
+          == crossings(edges[..done], spot) + crossing_up_to(edge.segment, ends[index], spot)
+      }
+
+      proof edge_runs_on(edge.line, edge.segment, stretches[index].segment)
       edit stretch = stretches[index]
       along = stretch.segment
       edit side = if edge.segment.is_ascending() { stretch.right } else { stretch.left }

@@ -43,6 +43,7 @@ pub fn Segment.grid_length(self) -> Int { (@to.x - @from.x).abs() + (@to.y - @fr
 
 pub fn Segment.line(self) -> Line {
   require @from != @to
+  claim result.has(@from) and result.has(@to)
 
   Segment { from, to } = @ascending()
   steps = (to.x - from.x).gcd(to.y - from.y)
@@ -93,4 +94,22 @@ pub spec fn Spot.is_on(self, segment: Segment) -> Bool {
 
 spec fn is_between(first: Int, middle: Int, last: Int) -> Bool {
   first <= middle <= last or last <= middle <= first
+}
+
+// Look east from the spot. An edge that's met going down counts 1, and one going up counts -1. So a
+// clockwise outline adds up to 1 if the spot is inside it, and to 0 if it's outside. A spot on an
+// edge counts as being just east of it, or just below a level one.
+pub spec fn Spot.crossing(self, edge: Segment) -> Int {
+  if @is_above(edge.from) == @is_above(edge.to) { return 0 }
+  if @is_above(edge.to) {
+    if @side(edge) > 0 { 1 } else { 0 }
+  } else {
+    if @side(edge) < 0 { -1 } else { 0 }
+  }
+}
+
+pub spec fn Spot.is_above(self, point: Point) -> Bool { @y < point.y * @parts }
+
+pub spec fn Line.has(self, point: Point) -> Bool {
+  (@step_x != 0 or @step_y != 0) and @step_x * point.y - @step_y * point.x == @offset
 }

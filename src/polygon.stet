@@ -46,6 +46,11 @@ pub spec fn Polygon.passes_through(self, spot: Spot) -> Bool {
   any edge in @edges() { spot.is_on(edge) }
 }
 
+// The number of times that the outline goes round the spot, clockwise.
+pub spec fn Polygon.turns_round(self, spot: Spot) -> Int {
+  @edges().sum(edge => spot.crossing(edge))
+}
+
 // A polygon that only touches the segment's line is still on one side of it.
 pub spec fn Polygon.is_left_of(self, segment: Segment) -> Bool {
   every corner in @corners { Spot.at(corner).side(segment) <= 0 }

@@ -128,3 +128,64 @@ pub proof fn either_way(segment: Segment, spot: Spot) {
   claim spot.side(segment.reversed()) == -spot.side(segment)
   claim spot.is_on(segment.reversed()) == spot.is_on(segment)
 }
+
+pub spec fn are_in_line(first: Point, second: Point, third: Point) -> Bool {
+  Spot.at(third).side(Segment { from: first, to: second }) == 0
+}
+
+pub proof fn on_one_line(line: Line, first: Point, second: Point, third: Point) {
+  require line.has(first), line.has(second), line.has(third)
+  claim are_in_line(first, second, third)
+
+  both_parallel(
+    line.step_x,
+    line.step_y,
+    second.x - first.x,
+    second.y - first.y,
+    third.x - first.x,
+    third.y - first.y,
+  )
+}
+
+// An edge counts the same when it's broken in two.
+pub proof fn crossings_add_up(from: Point, middle: Point, to: Point, spot: Spot) {
+  require are_in_line(from, middle, to)
+  claim spot.crossing(Segment { from, to: middle }) + spot.crossing(Segment { from: middle, to })
+    == spot.crossing(Segment { from, to })
+
+  crossing_reverses(Segment { from, to: middle }, spot)
+  crossing_reverses(Segment { from: middle, to }, spot)
+  crossing_reverses(Segment { from, to }, spot)
+  if spot.is_above(middle) == spot.is_above(to) {
+    same_crossing(from, middle, to, spot)
+  } else if spot.is_above(from) == spot.is_above(to) {
+    same_crossing(middle, from, to, spot)
+  } else {
+    same_crossing(to, from, middle, spot)
+  }
+}
+
+pub proof fn crossing_reverses(edge: Segment, spot: Spot) {
+  claim spot.crossing(edge.reversed()) == -spot.crossing(edge)
+
+  either_way(edge, spot)
+}
+
+proof fn same_crossing(from: Point, first: Point, second: Point, spot: Spot) {
+  require are_in_line(from, first, second), spot.is_above(first) == spot.is_above(second)
+  claim spot.crossing(Segment { from, to: first }) == spot.crossing(Segment { from, to: second })
+
+  if spot.is_above(from) == spot.is_above(first) { return }
+  same_sign(
+    second.y - from.y,
+    spot.side(Segment { from, to: first }),
+    first.y - from.y,
+    spot.side(Segment { from, to: second }),
+  )
+}
+
+proof fn same_sign(first_weight: Int, first: Int, second_weight: Int, second: Int) {
+  require (first_weight > 0 and second_weight > 0) or (first_weight < 0 and second_weight < 0)
+  require first_weight * first == second_weight * second
+  claim (first > 0) == (second > 0) and (first < 0) == (second < 0)
+}
