@@ -4,7 +4,7 @@ import ./block { Block, PatchId }
 import ./geometry { Point, Segment, Spot }
 import ./polygon { Polygon }
 
-part proofs/plan
+part proofs/plan, proofs/tangles
 
 // Patches that are sewn onto one paper, in order. `seams[i]` adds `patches[i + 1]`, which is to the
 // right of it.
@@ -37,6 +37,12 @@ pub fn Plan.checked(block: Block, sections: [Section], joins: [Join]) -> Plan? {
 
   // The same rules, in terms that share no code with the check.
   claim if result is not none { is_sewable(block, sections, joins) }
+
+  // A block's outlines go round each spot once between them. So this leaves each spot in one patch,
+  // whatever their shapes.
+  claim if result is not none { are_apart(block) } by {
+    sewn_patches_are_apart(block, sections, joins)
+  }
 
   is_right = uses_each_once(patches_in(sections), block.patches.size)
     and makes_one_piece(sections.size, joins)
@@ -87,7 +93,47 @@ pub spec fn assembles(joins: [Join], count: Int, start: Int, end: Int) -> Bool {
   }
 }
 
+spec fn are_apart(block: Block) -> Bool {
+  every first in 0..block.patches.size {
+    every second in 0..first {
+      every spot: Spot {
+        block.patches[first].outline.turns_round(spot) == 0
+          or block.patches[second].outline.turns_round(spot) == 0
+      }
+    }
+  }
+}
+
+// A tangle is a group of several patches that no straight line divides.
+pub spec fn is_tangle(block: Block, group: [PatchId]) -> Bool {
+  group.size >= 2
+    and group[0] != group[1]
+    and (every id in group { id < block.patches.size })
+    and every line: Segment { not divides(block, group, line) }
+}
+
+// The line crosses none of the group's patches, and has some of them on each side.
+pub spec fn divides(block: Block, group: [PatchId], line: Segment) -> Bool {
+  line.from != line.to
+    and (every id in group { lies_left(block, id, line) or lies_right(block, id, line) })
+    and any one in group {
+      any other in group {
+        one != other and lies_left(block, one, line) and lies_right(block, other, line)
+      }
+    }
+}
+
+pub spec fn lies_left(block: Block, id: PatchId, line: Segment) -> Bool {
+  id < block.patches.size and block.patches[id].outline.is_left_of(line)
+}
+
+pub spec fn lies_right(block: Block, id: PatchId, line: Segment) -> Bool {
+  id < block.patches.size and block.patches[id].outline.is_right_of(line)
+}
+
 fn patches_in(sections: [Section]) -> List<PatchId> {
+  claim result == piece_of(sections)
+
   sections.flat_map(section => section.patches)
 }
 
@@ -253,12 +299,8 @@ pub spec fn is_seam_between(
   seam: Segment,
 ) -> Bool {
   seam.from != seam.to
-    and (every id in left {
-      id < block.patches.size and block.patches[id].outline.is_left_of(seam)
-    })
-    and (every id in right {
-      id < block.patches.size and block.patches[id].outline.is_right_of(seam)
-    })
+    and (every id in left { lies_left(block, id, seam) })
+    and (every id in right { lies_right(block, id, seam) })
     and every spot: Spot {
       spot.is_on(seam) == (reaches(block, left, spot) and reaches(block, right, spot))
     }

@@ -1,6 +1,8 @@
 // The outline of one patch.
 import ./geometry { Point, Segment, Spot }
 
+part proofs/polygon
+
 // The outline never touches itself. It runs clockwise, so that the inside is to the right of every
 // side, and it turns at every corner.
 pub type Polygon { pub readonly corners: List<Point> }

@@ -189,3 +189,62 @@ proof fn same_sign(first_weight: Int, first: Int, second_weight: Int, second: In
   require first_weight * first == second_weight * second
   claim (first > 0) == (second > 0) and (first < 0) == (second < 0)
 }
+
+// A spot on the line counts as being just east of it, or just below a level one, as in `crossing`.
+pub spec fn Spot.is_left_of(self, line: Segment) -> Bool {
+  Segment { from, to } = line
+  @side(line) < 0 or (@side(line) == 0 and (to.y > from.y or (to.y == from.y and to.x < from.x)))
+}
+
+// How an edge counts for a spot that's across a line from it depends only on the heights of its
+// ends.
+pub spec fn height_across(line: Segment, point: Point, spot: Spot) -> Int {
+  if line.to.y < line.from.y and spot.is_above(point) { 1 } else { 0 }
+}
+
+pub proof fn crossing_from_across(line: Segment, edge: Segment, spot: Spot) {
+  require line.from != line.to, spot.is_left_of(line)
+  require line.side_of(edge.from) >= 0, line.side_of(edge.to) >= 0
+  claim spot.crossing(edge)
+    == height_across(line, edge.to, spot) - height_across(line, edge.from, spot)
+
+  if spot.is_above(edge.from) == spot.is_above(edge.to) { return }
+  if spot.is_above(edge.to) {
+    descent_from_across(line, edge, spot)
+  } else {
+    descent_from_across(line, edge.reversed(), spot)
+    crossing_reverses(edge, spot)
+  }
+}
+
+proof fn descent_from_across(line: Segment, edge: Segment, spot: Spot) {
+  require line.from != line.to, spot.is_left_of(line)
+  require line.side_of(edge.from) >= 0, line.side_of(edge.to) >= 0
+  require not spot.is_above(edge.from), spot.is_above(edge.to)
+  claim (spot.side(edge) > 0) == (line.to.y < line.from.y) and line.to.y != line.from.y
+
+  Segment { from, to } = edge
+  if line.to.y == line.from.y {
+    across_level_line(line, from, spot)
+    across_level_line(line, to, spot)
+    return
+  }
+
+  first = (to.y * spot.parts - spot.y) * line.side_of(from)
+  second = (spot.y - from.y * spot.parts) * line.side_of(to)
+  prove to.y > from.y and first >= 0 and second >= 0
+  prove (to.y - from.y) * spot.side(line)
+    == first + second + (line.to.y - line.from.y) * spot.side(edge)
+}
+
+// A spot can't be level with an edge that's across a level line from it.
+proof fn across_level_line(line: Segment, point: Point, spot: Spot) {
+  require line.from != line.to,
+    line.from.y == line.to.y,
+    spot.is_left_of(line),
+    line.side_of(point) >= 0
+  claim spot.is_above(point) == (line.from.x < line.to.x)
+
+  prove spot.is_above(line.from) == (line.from.x < line.to.x)
+  prove if line.from.x < line.to.x { point.y >= line.from.y } else { point.y <= line.from.y }
+}
