@@ -26,16 +26,26 @@ pub fn sides_by_patch(block: Block) -> List<List<Side>> {
   sides
 }
 
-// Returns none if the piece can't be sewn on one paper. Taking a patch off never stops another from
-// coming off, so there's no need to backtrack. The patch that's drawn latest comes off first, which
-// keeps the sewing close to the order of the drawing.
+// The patches that came off a piece, in that order, with their seams, and those that are left.
+pub data Peeled { patches: List<PatchId>, seams: List<Segment>, rest: BitSet }
+
+// Returns none if the piece can't be sewn on one paper.
 pub fn peel(sides: [List<Side>], piece: BitSet) -> Section? {
+  Peeled { patches, seams, rest } = peel_loose(sides, piece)
+  if rest.count() > 1 { return none }
+  Section { patches: rest.list() + patches.reversed(), seams: seams.reversed() }
+}
+
+// Taking a patch off never stops another from coming off, so there's no need to backtrack. The
+// patch that's drawn latest comes off first, which keeps the sewing close to the order of the
+// drawing.
+pub fn peel_loose(sides: [List<Side>], piece: BitSet) -> Peeled {
   var rest = copy piece
   var loose = Heap.of(piece.list().filter(id => only_seam(sides[id], piece) is not none), is_later)
   var patches = List<PatchId>(), seams = List<Segment>()
   size = piece.count()
   while patches.size < size - 1 {
-    id = try loose.pop(is_later)
+    id = loose.pop(is_later) else break
     if not rest.remove(id) { continue }
 
     seam = only_seam(sides[id], rest) else panic("a loose patch stays loose")
@@ -46,7 +56,7 @@ pub fn peel(sides: [List<Side>], piece: BitSet) -> Section? {
     }
   }
 
-  Section { patches: rest.list() + patches.reversed(), seams: seams.reversed() }
+  Peeled { patches, seams, rest }
 }
 
 pub fn Side.is_inside(self, piece: BitSet) -> Bool { @neighbors.any(id => piece.has(id)) }

@@ -2,8 +2,9 @@
 import bitset { BitSet }
 import ./block { Block }
 import ./dividing { Divider, default_effort }
-import ./peeling { peel, sides_by_patch }
-import ./plan { Join, Plan, Section }
+import ./obstacles { is_knot, needs_sections }
+import ./peeling { peel, peel_loose, sides_by_patch }
+import ./plan { Join, Plan, Section, is_sewable }
 
 // Each tangle is a piece of several patches that no straight line divides. A cut can't pass through
 // one, so the tangles are the same whichever cuts are chosen, and any of them rules out every
@@ -18,10 +19,20 @@ type Search {
 }
 
 pub fn find_plan(block: Block, effort: Int = default_effort) -> Plan {
+  claim if succeeds { is_sewable(block, result.sections, result.joins) }
+
+  // A block is only divided if it can't be sewn on one paper.
+  claim if succeeds and result.sections.size > 1 { needs_sections(block) }
+
+  whole = BitSet().complement(block.patches.size)
   var search = Search { divider: Divider.new(sides_by_patch(block), effort) }
-  search.assemble(BitSet().complement(block.patches.size))
+  search.assemble(whole)
   if not search.tangles.is_empty() {
     fail NoOrder { tangles: search.tangles.sorted_by(tangle => tangle.list()) }
+  }
+
+  if search.sections.size > 1 and not is_knot(block, peel_loose(search.divider.sides, whole).rest) {
+    panic("the search divided a block that may not need it")
   }
 
   Plan.checked(block, search.sections, search.joins)

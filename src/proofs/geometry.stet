@@ -248,3 +248,20 @@ proof fn across_level_line(line: Segment, point: Point, spot: Spot) {
   prove spot.is_above(line.from) == (line.from.x < line.to.x)
   prove if line.from.x < line.to.x { point.y >= line.from.y } else { point.y <= line.from.y }
 }
+
+pub proof fn in_line_with_segment(line: Segment, part: Segment, point: Point) {
+  require line.from != line.to,
+    line.side_of(part.from) == 0,
+    line.side_of(part.to) == 0,
+    line.side_of(point) == 0
+  claim part.side_of(point) == 0
+
+  both_parallel(
+    line.to.x - line.from.x,
+    line.to.y - line.from.y,
+    part.to.x - part.from.x,
+    part.to.y - part.from.y,
+    point.x - part.from.x,
+    point.y - part.from.y,
+  )
+}

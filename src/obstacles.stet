@@ -1,0 +1,78 @@
+// Checks the search's reasons for giving up, as Plan.checked checks its orders. Each check is
+// proved to rule out every order that the search might have missed, in a block of any size.
+import bitset { BitSet }
+import ./block { Block, PatchId }
+import ./geometry { Point, Segment, Spot }
+import ./plan { Section, is_one_paper, is_seam_between, is_sewable }
+import ./polygon { Polygon }
+
+part proofs/obstacles
+
+// A stretch of a patch's outline that's also on its neighbor's.
+data Contact { neighbor: PatchId, segment: Segment }
+
+// A knot is a group in which every patch meets the others along more than one line, so that none of
+// them can be the last to go on.
+pub fn is_knot(block: Block, group: BitSet) -> Bool {
+  claim if result { needs_sections(block) } by {
+    if result { knot_needs_sections(block, group.list()) }
+  }
+
+  contacts = contacts_by_patch(block)
+  ids = group.list()
+  prove every id in ids {
+    if id < contacts.size and is_hemmed_in(contacts[id], group) { has_two_lines(block, ids, id) }
+  } by {
+    hemmed_in_has_two_lines(block, ids, id, contacts[id])
+  }
+
+  ids.size > 0 and ids.all(id => is_hemmed_in(contacts[id], group))
+}
+
+pub spec fn needs_sections(block: Block) -> Bool {
+  every section: Section { not is_sewable(block, [section], []) }
+}
+
+fn is_hemmed_in(contacts: [Contact], group: BitSet) -> Bool {
+  claim if result {
+    any first in contacts {
+      any other in contacts {
+        group.has(first.neighbor) and group.has(other.neighbor) and turns_off(first, other)
+      }
+    }
+  }
+
+  inner = contacts.filter(contact => group.has(contact.neighbor))
+  first = inner.first() else return false
+  inner.any(
+    other => first.segment.side_of(other.segment.from) != 0
+      or first.segment.side_of(other.segment.to) != 0
+  )
+}
+
+// The block's borders aren't proved, so each is only used if both outlines bear it out.
+fn contacts_by_patch(block: Block) -> List<List<Contact>> {
+  claim are_contacts(block, result)
+
+  var contacts = List.filled(block.patches.size, List<Contact>())
+  for border in block.borders {
+    invariant are_contacts(block, contacts)
+
+    if border.left != border.right
+        and has_stretch(block.patches[border.left].outline, border.segment)
+        and has_stretch(block.patches[border.right].outline, border.segment) {
+      contacts[border.left].push(Contact { neighbor: border.right, segment: border.segment })
+      contacts[border.right].push(Contact { neighbor: border.left, segment: border.segment })
+    }
+  }
+
+  contacts
+}
+
+fn has_stretch(outline: Polygon, segment: Segment) -> Bool {
+  claim if result {
+    outline.passes_through(Spot.at(segment.from)) and outline.passes_through(Spot.at(segment.to))
+  }
+
+  outline.sides().any(side => side.covers(segment))
+}

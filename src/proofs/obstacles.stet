@@ -1,0 +1,124 @@
+// Why a knot rules out one paper.
+part of obstacles
+
+spec fn meet_at(block: Block, first: PatchId, second: PatchId, point: Point) -> Bool {
+  first < block.patches.size
+    and second < block.patches.size
+    and first != second
+    and block.patches[first].outline.passes_through(Spot.at(point))
+    and block.patches[second].outline.passes_through(Spot.at(point))
+}
+
+spec fn is_contact(block: Block, id: PatchId, contact: Contact) -> Bool {
+  meet_at(block, id, contact.neighbor, contact.segment.from)
+    and meet_at(block, id, contact.neighbor, contact.segment.to)
+}
+
+spec fn are_contacts(block: Block, contacts: [List<Contact>]) -> Bool {
+  contacts.size == block.patches.size and every id in 0..contacts.size {
+    every contact in contacts[id] { is_contact(block, id, contact) }
+  }
+}
+
+spec fn has_two_lines(block: Block, group: [PatchId], id: PatchId) -> Bool {
+  any first: Contact {
+    any other: Contact {
+      is_contact(block, id, first)
+        and group.has(first.neighbor)
+        and is_contact(block, id, other)
+        and group.has(other.neighbor)
+        and turns_off(first, other)
+    }
+  }
+}
+
+spec fn turns_off(first: Contact, other: Contact) -> Bool {
+  first.segment.side_of(other.segment.from) != 0 or first.segment.side_of(other.segment.to) != 0
+}
+
+proof fn hemmed_in_has_two_lines(block: Block, group: [PatchId], id: PatchId, contacts: [Contact]) {
+  require every contact in contacts { is_contact(block, id, contact) }
+  require any first in contacts {
+    any other in contacts {
+      group.has(first.neighbor) and group.has(other.neighbor) and turns_off(first, other)
+    }
+  }
+
+  claim has_two_lines(block, group, id)
+}
+
+proof fn knot_needs_sections(block: Block, group: [PatchId]) {
+  require group.size > 0, every id in group { has_two_lines(block, group, id) }
+  claim needs_sections(block)
+
+  prove every section: Section { not is_sewable(block, [section], []) } by {
+    if is_sewable(block, [section], []) {
+      knot_is_on_no_paper(block, group, section, section.patches.size)
+      prove plan.piece_of([section]) == section.patches
+      prove every id in group { id < block.patches.size and section.patches.has(id) }
+    }
+  }
+}
+
+proof fn knot_is_on_no_paper(block: Block, group: [PatchId], section: Section, count: Int) {
+  require group.size > 0, every id in group { has_two_lines(block, group, id) }
+  require is_one_paper(block, section), 1 <= count <= section.patches.size
+  claim any id in group { not section.patches[..count].has(id) }
+
+  if count == 1 {
+    prove has_two_lines(block, group, group[0])
+    return
+  }
+
+  sewn = section.patches[..count - 1]
+  last = section.patches[count - 1]
+  knot_is_on_no_paper(block, group, section, count - 1)
+  prove section.patches[..count] == sewn + [last]
+  if every id in group { id == last or sewn.has(id) } {
+    last_has_one_line(block, group, sewn, last, section.seams[count - 2])
+  }
+}
+
+proof fn last_has_one_line(
+  block: Block,
+  group: [PatchId],
+  sewn: [PatchId],
+  last: PatchId,
+  seam: Segment,
+) {
+  require is_seam_between(block, sewn, [last], seam),
+    every id in group { id == last or sewn.has(id) }
+  claim not has_two_lines(block, group, last)
+
+  prove every first: Contact {
+    every other: Contact {
+      if is_contact(block, last, first)
+          and group.has(first.neighbor)
+          and is_contact(block, last, other)
+          and group.has(other.neighbor) {
+        first.segment.side_of(other.segment.from) == 0
+          and first.segment.side_of(other.segment.to) == 0
+      }
+    }
+  } by {
+    contact_is_on_seam(block, sewn, last, seam, first)
+    contact_is_on_seam(block, sewn, last, seam, other)
+    geometry.in_line_with_segment(seam, first.segment, other.segment.from)
+    geometry.in_line_with_segment(seam, first.segment, other.segment.to)
+  }
+}
+
+proof fn contact_is_on_seam(
+  block: Block,
+  sewn: [PatchId],
+  last: PatchId,
+  seam: Segment,
+  contact: Contact,
+) {
+  require is_seam_between(block, sewn, [last], seam),
+    is_contact(block, last, contact),
+    sewn.has(contact.neighbor)
+  claim seam.side_of(contact.segment.from) == 0 and seam.side_of(contact.segment.to) == 0
+
+  prove Spot.at(contact.segment.from).is_on(seam) and Spot.at(contact.segment.to).is_on(seam)
+}
