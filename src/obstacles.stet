@@ -2,8 +2,10 @@
 // proved to rule out every order that the search might have missed, in a block of any size.
 import bitset { BitSet }
 import ./block { Block, PatchId }
-import ./geometry { Point, Segment, Spot }
-import ./plan { Section, is_one_paper, is_seam_between, is_sewable }
+import ./geometry { Line, Point, Segment, Spot }
+import ./plan {
+  Join, Section, is_one_paper, is_seam_between, is_sewable, is_tangle, lies_left, lies_right,
+}
 import ./polygon { Polygon }
 
 part proofs/obstacles
@@ -48,6 +50,70 @@ fn is_hemmed_in(contacts: [Contact], group: BitSet) -> Bool {
     other => first.segment.side_of(other.segment.from) != 0
       or first.segment.side_of(other.segment.to) != 0
   )
+}
+
+// Returns true only if no straight line divides any of the groups.
+pub fn are_tangles(block: Block, groups: [BitSet]) -> Bool {
+  claim if result {
+    every group in groups { is_tangle(block, group.list()) }
+  }
+
+  contacts = contacts_by_patch(block)
+  groups.all(group => is_tied_together(block, contacts, group.list()))
+}
+
+pub spec fn has_no_order(block: Block) -> Bool {
+  every sections: List<Section> {
+    every joins: List<Join> { not is_sewable(block, sections, joins) }
+  }
+}
+
+// A line that parts two neighbors has to run along their border. So they're tied if a patch of the
+// group lies across that line, and no line divides a group whose ties reach all of it.
+fn is_tied_together(block: Block, contacts: [List<Contact>], group: [PatchId]) -> Bool {
+  proved require are_contacts(block, contacts)
+  claim if result { is_tangle(block, group) }
+
+  [first, second, ..] = group else return false
+  members = BitSet.of(group)
+  var reached = BitSet.of([first]), waiting: List<PatchId> = [first]
+  var blockers = Map<Line, PatchId>()
+  while waiting.pop() is some(id) {
+    invariant are_all_tied(block, group, reached)
+    invariant every each in waiting { reached.has(each) }
+
+    for Contact { neighbor, segment } in contacts[id] {
+      invariant are_all_tied(block, group, reached) and reached.has(id)
+      invariant every each in waiting { reached.has(each) }
+
+      if not members.has(neighbor) or reached.has(neighbor) { continue }
+
+      // Many borders share a line, so each line is only searched once.
+      blocker = blockers.get_or_insert_by(
+        segment.line(),
+        () => blocker_of(block, group, segment) else first,
+      )
+      if members.has(blocker) and lies_across(block.patches[blocker].outline, segment) {
+        proof tie_reaches_neighbor(block, group, id, Contact { neighbor, segment }, blocker)
+        reached.add(neighbor)
+        waiting.push(neighbor)
+      }
+    }
+  }
+
+  proof tied_group_is_tangle(block, group, reached)
+  first != second and group.all(id => id < block.patches.size and reached.has(id))
+}
+
+fn blocker_of(block: Block, group: [PatchId], segment: Segment) -> PatchId? {
+  group.first_where(id => lies_across(block.patches[id].outline, segment))
+}
+
+fn lies_across(outline: Polygon, line: Segment) -> Bool {
+  claim result == (not outline.is_left_of(line) and not outline.is_right_of(line))
+
+  outline.corners.any(corner => line.side_of(corner) > 0)
+    and outline.corners.any(corner => line.side_of(corner) < 0)
 }
 
 // The block's borders aren't proved, so each is only used if both outlines bear it out.

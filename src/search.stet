@@ -2,9 +2,11 @@
 import bitset { BitSet }
 import ./block { Block }
 import ./dividing { Divider, default_effort }
-import ./obstacles { is_knot, needs_sections }
+import ./obstacles {
+  are_tangles, has_no_order, is_knot, needs_sections, tangle_rules_out_every_order,
+}
 import ./peeling { peel, peel_loose, sides_by_patch }
-import ./plan { Join, Plan, Section, is_sewable }
+import ./plan { Join, Plan, Section, is_sewable, is_tangle }
 
 // Each tangle is a piece of several patches that no straight line divides. A cut can't pass through
 // one, so the tangles are the same whichever cuts are chosen, and any of them rules out every
@@ -21,6 +23,12 @@ type Search {
 pub fn find_plan(block: Block, effort: Int = default_effort) -> Plan {
   claim if succeeds { is_sewable(block, result.sections, result.joins) }
 
+  // There's only said to be no order if there is none, and no line divides a group that's named.
+  claim if fails { has_no_order(block) }
+  claim if fails NoOrder { tangles } {
+    tangles.size > 0 and every tangle in tangles { is_tangle(block, tangle.list()) }
+  }
+
   // A block is only divided if it can't be sewn on one paper.
   claim if succeeds and result.sections.size > 1 { needs_sections(block) }
 
@@ -28,7 +36,13 @@ pub fn find_plan(block: Block, effort: Int = default_effort) -> Plan {
   var search = Search { divider: Divider.new(sides_by_patch(block), effort) }
   search.assemble(whole)
   if not search.tangles.is_empty() {
-    fail NoOrder { tangles: search.tangles.sorted_by(tangle => tangle.list()) }
+    tangles = search.tangles.sorted_by(tangle => tangle.list())
+    if not are_tangles(block, tangles) {
+      panic("the search gave up on a group that a line may divide")
+    }
+
+    proof tangle_rules_out_every_order(block, tangles[0].list())
+    fail NoOrder { tangles }
   }
 
   if search.sections.size > 1 and not is_knot(block, peel_loose(search.divider.sides, whole).rest) {

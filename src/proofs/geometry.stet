@@ -265,3 +265,43 @@ pub proof fn in_line_with_segment(line: Segment, part: Segment, point: Point) {
     point.y - part.from.y,
   )
 }
+
+pub proof fn still_opposite(line: Segment, part: Segment, left: Point, right: Point) {
+  require line.from != line.to, line.side_of(part.from) == 0, line.side_of(part.to) == 0
+  require part.side_of(left) < 0, part.side_of(right) > 0
+  claim (line.side_of(left) < 0 and line.side_of(right) > 0)
+    or (line.side_of(left) > 0 and line.side_of(right) < 0)
+
+  sides_in_proportion(line, part, left)
+  sides_in_proportion(line, part, right)
+  is_upright = line.from.x == line.to.x
+  scaled_signs_differ(
+    if is_upright { line.to.y - line.from.y } else { line.to.x - line.from.x },
+    if is_upright { part.to.y - part.from.y } else { part.to.x - part.from.x },
+    part.side_of(left),
+    part.side_of(right),
+    line.side_of(left),
+    line.side_of(right),
+  )
+}
+
+proof fn scaled_signs_differ(
+  scale: Int,
+  other_scale: Int,
+  low: Int,
+  high: Int,
+  first: Int,
+  second: Int,
+) {
+  require scale != 0, low < 0, high > 0
+  require scale * low == other_scale * first, scale * high == other_scale * second
+  claim (first < 0 and second > 0) or (first > 0 and second < 0)
+}
+
+proof fn sides_in_proportion(line: Segment, part: Segment, point: Point) {
+  require line.side_of(part.from) == 0, line.side_of(part.to) == 0
+  claim (line.to.x - line.from.x) * part.side_of(point)
+    == (part.to.x - part.from.x) * line.side_of(point)
+  claim (line.to.y - line.from.y) * part.side_of(point)
+    == (part.to.y - part.from.y) * line.side_of(point)
+}

@@ -1,4 +1,4 @@
-// Why a knot rules out one paper.
+// Why a knot rules out one paper, and a group that's tied together rules out every order.
 part of obstacles
 
 spec fn meet_at(block: Block, first: PatchId, second: PatchId, point: Point) -> Bool {
@@ -121,4 +121,76 @@ proof fn contact_is_on_seam(
   claim seam.side_of(contact.segment.from) == 0 and seam.side_of(contact.segment.to) == 0
 
   prove Spot.at(contact.segment.from).is_on(seam) and Spot.at(contact.segment.to).is_on(seam)
+}
+
+pub proof fn tangle_rules_out_every_order(block: Block, group: [PatchId]) {
+  require is_tangle(block, group)
+  claim has_no_order(block)
+
+  prove every sections: List<Section> {
+    every joins: List<Join> { not is_sewable(block, sections, joins) }
+  } by {
+    plan.tangle_has_no_order(block, group, sections, joins)
+  }
+}
+
+// The line crosses none of the group's patches.
+spec fn clears(block: Block, group: [PatchId], line: Segment) -> Bool {
+  line.from != line.to
+    and every id in group { lies_left(block, id, line) or lies_right(block, id, line) }
+}
+
+spec fn parts(block: Block, one: PatchId, other: PatchId, line: Segment) -> Bool {
+  (lies_left(block, one, line) and lies_right(block, other, line))
+    or (lies_right(block, one, line) and lies_left(block, other, line))
+}
+
+spec fn is_tied_to_first(block: Block, group: [PatchId], id: PatchId) -> Bool {
+  group.size > 0
+    and group.has(id)
+    and (id == group[0] or every line: Segment {
+      if clears(block, group, line) { not parts(block, group[0], id, line) }
+    })
+}
+
+spec fn are_all_tied(block: Block, group: [PatchId], reached: BitSet) -> Bool {
+  every id: PatchId {
+    if reached.has(id) { is_tied_to_first(block, group, id) }
+  }
+}
+
+proof fn tie_reaches_neighbor(
+  block: Block,
+  group: [PatchId],
+  id: PatchId,
+  contact: Contact,
+  blocker: PatchId,
+) {
+  require is_tied_to_first(block, group, id),
+    is_contact(block, id, contact),
+    group.has(contact.neighbor)
+  require group.has(blocker),
+    not lies_left(block, blocker, contact.segment),
+    not lies_right(block, blocker, contact.segment)
+  claim is_tied_to_first(block, group, contact.neighbor)
+
+  prove every line: Segment {
+    if clears(block, group, line) { not parts(block, group[0], contact.neighbor, line) }
+  } by {
+    if parts(block, id, contact.neighbor, line) {
+      one = block.patches[id].outline
+      other = block.patches[contact.neighbor].outline
+      polygon.meeting_is_on_line(line, one, other, contact.segment.from)
+      polygon.meeting_is_on_line(line, one, other, contact.segment.to)
+      polygon.same_line_same_sides(line, contact.segment, block.patches[blocker].outline)
+    }
+  }
+}
+
+proof fn tied_group_is_tangle(block: Block, group: [PatchId], reached: BitSet) {
+  require are_all_tied(block, group, reached), group.size >= 2
+  claim if group[0] != group[1]
+      and every id in group { id < block.patches.size and reached.has(id) } {
+    is_tangle(block, group)
+  }
 }
