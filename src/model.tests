@@ -1,15 +1,27 @@
 // A slow model, written from the spec's words. It tries every way to part a set of patches in two,
 // and knows nothing of cuts, sides or convex pieces. A set of patches is a mask, with a bit for
 // each.
+//
+// There are too many ways to part a large block, so for those it only tries the ways that a line of
+// the grid, or a diagonal, suggests. A test shows that the two methods agree on small blocks.
+import sim
 import ./geometry { Segment }
 import ./samples { Sample }
 
 // A side or a diagonal of one square, which lies between two patches.
 data Step { segment: Segment, first: Int, second: Int }
 
-pub type Model { steps: List<Step>, fewest: Map<Int, Int?> = Map() }
+pub type Method = every_subset | every_line
 
-pub fn Model.new(sample: Sample) -> Model {
+pub type Model {
+  method: Method,
+  steps: List<Step>,
+  halves: List<Int>,  // for each line, the patches that reach past it
+  fewest: Map<Int, Int?> = Map(),
+  several_sections: Set<Int> = Set(),
+}
+
+pub fn Model.new(sample: Sample, method: Method) -> Model {
   var steps = List<Step>()
   for first, outline in sample.outlines {
     for segment in outline {
@@ -21,7 +33,25 @@ pub fn Model.new(sample: Sample) -> Model {
     }
   }
 
-  Model { steps: steps.sorted_by(step => step.segment.from) }
+  Model { method, steps: steps.sorted_by(step => step.segment.from), halves: halves_of(sample) }
+}
+
+fn halves_of(sample: Sample) -> List<Int> {
+  var halves = List<Int>()
+  for (across, down) in [(1, 0), (0, 1), (1, 1), (1, -1)] {
+    for level in -sample.height..sample.width + sample.height {
+      var half = 0
+      for id, outline in sample.outlines {
+        if outline.any(step => across * step.from.x + down * step.from.y > level) {
+          half += 1 << id
+        }
+      }
+
+      halves.push(half)
+    }
+  }
+
+  halves
 }
 
 // Returns the pieces' whole shared border, if that's a single straight seam.
@@ -40,11 +70,17 @@ pub fn Model.seam(self, one: Int, other: Int) -> Segment? {
   Segment { from: first.from, to: border[border.size - 1].to }
 }
 
-pub fn Model.is_one_section(self, piece: Int) -> Bool {
-  is_single(piece)
-    or members(piece).any(
-      id => @seam(1 << id, piece - (1 << id)) is not none and @is_one_section(piece - (1 << id))
-    )
+pub fn Model.is_one_section(edit self, piece: Int) -> Bool {
+  if is_single(piece) { return true }
+  if @several_sections.has(piece) { return false }
+
+  for id in members(piece) {
+    rest = piece - (1 << id)
+    if @seam(1 << id, rest) is not none and @is_one_section(rest) { return true }
+  }
+
+  @several_sections.add(piece)
+  false
 }
 
 // Returns none if there's no order at all.
@@ -71,25 +107,40 @@ pub fn Model.stuck_groups(self, piece: Int) -> List<List<Size>> {
 }
 
 fn Model.partings(self, piece: Int) -> List<Int> {
-  var parts = List<Int>()
-  for part in 1..piece {
-    if (part & piece) == part and part < piece - part and @seam(part, piece - part) is not none {
-      parts.push(part)
-    }
+  candidates = match @method {
+    :every_subset => List.filled_by(piece, part => part).filter(part => (part & piece) == part)
+    :every_line => @halves.map(half => half & piece)
   }
 
-  parts
+  var parts = candidates.map(part => min(part, piece - part)).sorted()
+  parts.dedup()
+  parts.filter(part => @seam(part, piece - part) is not none)
 }
 
 fn direction(step: Segment) -> (Int, Int) { (step.to.x - step.from.x, step.to.y - step.from.y) }
 
-fn is_single(piece: Int) -> Bool { members(piece).size == 1 }
+fn is_single(piece: Int) -> Bool { piece != 0 and (piece & (piece - 1)) == 0 }
 
 fn members(piece: Int) -> List<Size> {
   var ids = List<Size>()
-  for id in 0..16 {
+  for id in 0..60 {
     if (piece & (1 << id)) != 0 { ids.push(id) }
   }
 
   ids
+}
+
+test "trying every line finds the same partings as trying every subset" (seed: u64) {
+  sample = Sample.new(seed, max_patches: 10)
+  by_subsets = Model.new(sample, :every_subset)
+  by_lines = Model.new(sample, :every_line)
+  var pieces: List<Int> = [(1 << sample.outlines.size) - 1]
+  while pieces.pop() is some(piece) {
+    parts = by_subsets.partings(piece)
+    expect by_lines.partings(piece) == parts
+    if parts.size > 0 {
+      part = parts[Sim.below(parts.size)]
+      pieces.extend([part, piece - part])
+    }
+  }
 }

@@ -13,13 +13,38 @@ pub fn Sample.new(seed: u64, max_patches: Int) -> Sample {
   var rng = random.new(seed)
   width = 2 + rng.below(3)
   height = 2 + rng.below(2)
+  outlines = fill_grid(edit rng, width, height)
+  wanted = max_patches - rng.below(6)
+  Sample { width, height, outlines: merge_down(edit rng, outlines, wanted, convex_attempts: 400) }
+}
+
+// The same, with 11 to 60 patches.
+pub fn Sample.large(seed: u64) -> Sample {
+  var rng = random.new(seed)
+  width = 4 + rng.below(5)
+  height = 4 + rng.below(4)
+  outlines = fill_grid(edit rng, width, height)
+  wanted = rng.between(max(11, outlines.size / 2), min(60, outlines.size))
+  convex_attempts = rng.below(4000)
+  Sample { width, height, outlines: merge_down(edit rng, outlines, wanted, convex_attempts) }
+}
+
+fn fill_grid(edit rng: random.Rng, width: Int, height: Int) -> List<List<Segment>> {
   var outlines = List<List<Segment>>()
   for x in 0..width {
     for y in 0..height { outlines.append(fill_square(edit rng, x, y)) }
   }
 
-  // Most merges leave an inside corner, which rules out every order, so those are put off.
-  wanted = max_patches - rng.below(6)
+  outlines
+}
+
+// Most merges leave an inside corner, which rules out every order, so those are put off.
+fn merge_down(
+  edit rng: random.Rng,
+  take outlines: List<List<Segment>>,
+  wanted: Int,
+  convex_attempts: Int,
+) -> List<List<Segment>> {
   var attempts = 0
   while outlines.size > wanted {
     attempts += 1
@@ -28,13 +53,13 @@ pub fn Sample.new(seed: u64, max_patches: Int) -> Sample {
     if first == second { continue }
 
     merged = merge(outlines[first], outlines[second]) else continue
-    if attempts < 400 and not is_convex(merged) { continue }
+    if attempts < convex_attempts and not is_convex(merged) { continue }
     outlines[first] = merged
     _ = outlines.remove(second)
   }
 
   rng.shuffle(edit outlines)
-  Sample { width, height, outlines }
+  outlines
 }
 
 pub fn Sample.block(self) -> Block {
@@ -66,6 +91,45 @@ pub fn slashed_block(width: Length, height: Length, seed: u64) -> Block {
   Block.new(width, height, List.filled_by(outlines.size, id => Patch {
     name: "p{id}",
     outline: outlines[id],
+  }))
+}
+
+// Sews strips round a block, on any side, and halves some of them corner to corner. None of that
+// needs a new paper. The patches are shuffled, and those of the center keep their names.
+pub fn with_strips(center: Block, strip_count: Int, seed: u64) -> Block {
+  var rng = random.new(seed)
+  var shapes = center.patches.map(
+    patch => (patch.name, patch.outline.corners.map(at => (Int(at.x), Int(at.y))))
+  )
+  var left = 0, top = 0, right = Int(center.width), bottom = Int(center.height)
+  for index in 0..strip_count {
+    depth = 1 + rng.below(200)
+    (x, y, end_x, end_y) = match rng.below(4) {
+      0 => (left - depth, top, left, bottom)
+      1 => (right, top, right + depth, bottom)
+      2 => (left, top - depth, right, top)
+      else => (left, bottom, right, bottom + depth)
+    }
+
+    left = min(left, x)
+    top = min(top, y)
+    right = max(right, end_x)
+    bottom = max(bottom, end_y)
+
+    ring: List<(Int, Int)> = [(x, y), (end_x, y), (end_x, end_y), (x, end_y)]
+    if rng.below(2) == 0 {
+      shapes.push(("strip {index}", ring))
+    } else {
+      corner = rng.below(2)
+      shapes.push(("strip {index}", ring[corner..corner + 3]))
+      shapes.push(("half {index}", ring[corner + 2..] + ring[..=corner]))
+    }
+  }
+
+  rng.shuffle(edit shapes)
+  Block.new(right - left, bottom - top, shapes.map(((name, ring)) => Patch {
+    name,
+    outline: Polygon.new(ring.map(((x, y)) => Point { x: x - left, y: y - top })),
   }))
 }
 

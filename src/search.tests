@@ -1,7 +1,7 @@
 import ./block { Length }
 import ./fixtures { four_patch, patches_of, pinwheel, segment }
-import ./model { Model }
-import ./samples { Sample, slashed_block }
+import ./model { Method, Model }
+import ./samples { Sample, slashed_block, with_strips }
 
 fn tangles_of(block: Block) -> List<List<Size>> {
   _ = find_plan(block) catch e { return e.tangles.map(tangle => tangle.list()) }
@@ -37,11 +37,10 @@ test "every tangle is named, and the patches between them aren't" {
 fn mask_of(ids: [Size]) -> Int { ids.sum(id => 1 << id) }
 
 // Returns the number of sections, or none if there's no order.
-fn compare_with_model(seed: u64) -> Int? {
-  sample = Sample.new(seed, max_patches: 10)
+fn compare_with_model(sample: Sample, method: Method) -> Int? {
   block = sample.block()
   whole = (1 << block.patches.size) - 1
-  var model = Model.new(sample)
+  var model = Model.new(sample, method)
   expect tangles_of(block) == model.stuck_groups(whole)
 
   plan = find_plan(block) catch _ {
@@ -71,14 +70,55 @@ fn compare_with_model(seed: u64) -> Int? {
   plan.sections.size
 }
 
-test "the search agrees with the model" (seed: u64) { _ = compare_with_model(seed) }
+test "the search agrees with the model" (seed: u64) {
+  _ = compare_with_model(Sample.new(seed, max_patches: 10), :every_subset)
+}
 
 test "the samples include blocks of one section, of several, and with no order" {
   var outcomes = List<Int?>()
-  for seed in 0..1000 { outcomes.push(compare_with_model(u64(seed))) }
+  for seed in 0..1000 {
+    outcomes.push(compare_with_model(Sample.new(u64(seed), max_patches: 10), :every_subset))
+  }
+
   expect outcomes.count(sections => sections is none) >= 100
   expect outcomes.count(sections => sections == 1) >= 100
   expect outcomes.count(sections => sections is some(count) and count >= 3) >= 100
+}
+
+test "the search agrees with the model on blocks of 11 to 60 patches" (seed: u64) {
+  _ = compare_with_model(Sample.large(seed), :every_line)
+}
+
+test "the large samples include blocks of many sections, and with no order" {
+  set_time_limit(120s)
+  var outcomes = List<Int?>()
+  for seed in 0..400 {
+    outcomes.push(compare_with_model(Sample.large(u64(seed)), :every_line))
+  }
+
+  expect outcomes.count(sections => sections is none) >= 100
+  expect outcomes.count(sections => sections is not none) >= 100
+  expect outcomes.count(sections => sections is some(count) and count >= 10) >= 10
+}
+
+type StripCount = Int where 0 <= it <= 300
+
+test "hundreds of strips round one patch are one section, however they're drawn" (
+  strips: StripCount,
+  seed: u64,
+) {
+  center = Block.new(1, 1, patches_of(["0,0 1,0 1,1 0,1"]))
+  expect find_plan(with_strips(center, strips, seed), effort: each(0, default_effort)).sections.size
+    == 1
+}
+
+test "among hundreds of strips, just the pinwheel at their center is named" (
+  strips: StripCount,
+  seed: u64,
+) {
+  block = with_strips(pinwheel(), strips, seed)
+  names = tangles_of(block).map(tangle => tangle.map(id => block.patches[id].name).sorted())
+  expect names == [["p0", "p1", "p2", "p3", "p4"]]
 }
 
 test "a block that's made by straight cuts has an order, at any size and slope" (
