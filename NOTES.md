@@ -3,7 +3,9 @@
 ## Open questions about the spec
 - **What shape is a block?** The spec doesn't say. Here it's a rectangle.
 - **May a corner fall between the lines of the graph paper?** Here it may not, so that all the
-  geometry is exact. A design that needs half squares is drawn at twice the size.
+  geometry is exact. A design that needs half squares is drawn at twice the size. So a
+  suggested split along a slanting line may need the block to be redrawn larger, and the message
+  doesn't say so.
 - **Which patches are "troublesome"?** Here they're the groups that are left when every possible
   straight line has been cut, and that no line divides.
 
@@ -29,8 +31,8 @@
 - Sections are lettered A to Z, and then AA, AB and so on.
 - Points in a pattern are mirrored. Points in a message about the drawing are as they were drawn.
 - When there's no order, nothing goes to standard output and no page is saved. Each troublesome
-  group comes with the line that would cross the fewest of its patches. Splitting those divides the
-  group, but its parts may need more splits.
+  group comes with the seam that would cross the fewest of its patches if it ran on. Splitting those
+  divides the group, but its parts may need more splits.
 - A terminal sketch isn't at true size, and leaves out a number that doesn't fit in its patch.
 - `--html` replaces an existing file, unless that file holds the drawing. `--width` defaults to 6,
   and a section that's wider than the printer's paper isn't tiled over several sheets.

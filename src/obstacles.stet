@@ -93,7 +93,7 @@ fn is_tied_together(block: Block, contacts: [List<Contact>], group: [PatchId]) -
         segment.line(),
         () => blocker_of(block, group, segment) else first,
       )
-      if members.has(blocker) and lies_across(block.patches[blocker].outline, segment) {
+      if members.has(blocker) and block.patches[blocker].outline.lies_across(segment) {
         proof tie_reaches_neighbor(block, group, id, Contact { neighbor, segment }, blocker)
         reached.add(neighbor)
         waiting.push(neighbor)
@@ -106,14 +106,7 @@ fn is_tied_together(block: Block, contacts: [List<Contact>], group: [PatchId]) -
 }
 
 fn blocker_of(block: Block, group: [PatchId], segment: Segment) -> PatchId? {
-  group.first_where(id => lies_across(block.patches[id].outline, segment))
-}
-
-fn lies_across(outline: Polygon, line: Segment) -> Bool {
-  claim result == (not outline.is_left_of(line) and not outline.is_right_of(line))
-
-  outline.corners.any(corner => line.side_of(corner) > 0)
-    and outline.corners.any(corner => line.side_of(corner) < 0)
+  group.first_where(id => block.patches[id].outline.lies_across(segment))
 }
 
 // The block's borders aren't proved, so each is only used if both outlines bear it out.

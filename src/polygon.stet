@@ -62,6 +62,13 @@ pub spec fn Polygon.is_right_of(self, segment: Segment) -> Bool {
   every corner in @corners { Spot.at(corner).side(segment) >= 0 }
 }
 
+pub fn Polygon.lies_across(self, line: Segment) -> Bool {
+  claim result == (not @is_left_of(line) and not @is_right_of(line))
+
+  @corners.any(corner => line.side_of(corner) > 0)
+    and @corners.any(corner => line.side_of(corner) < 0)
+}
+
 // Twice the area is always a whole number.
 pub fn Polygon.double_area(self) -> Int { signed_double_area(@corners) }
 

@@ -29,6 +29,28 @@ pub fn Sample.large(seed: u64) -> Sample {
   Sample { width, height, outlines: merge_down(edit rng, outlines, wanted, convex_attempts) }
 }
 
+// Four arms chase each other round one square, and each arm is this many strips wide.
+pub fn Sample.striped_pinwheel(strips: Int) -> Sample {
+  size = 2 * strips + 1
+  var outlines: List<List<Segment>> = [row_of_squares(strips, strips, 1)]
+  for y in 0..strips {
+    var strip = row_of_squares(0, y, strips + 1)
+    for _ in 0..4 {
+      outlines.push(strip)
+      strip =
+        strip.map(step => segment(size - step.from.y, step.from.x, size - step.to.y, step.to.x))
+    }
+  }
+
+  Sample { width: size, height: size, outlines }
+}
+
+fn row_of_squares(x: Int, y: Int, length: Int) -> List<Segment> {
+  top = List.filled_by(length, at => segment(x + at, y, x + at + 1, y))
+  bottom = List.filled_by(length, at => segment(x + at + 1, y + 1, x + at, y + 1)).reversed()
+  top + [segment(x + length, y, x + length, y + 1)] + bottom + [segment(x, y + 1, x, y)]
+}
+
 fn fill_grid(edit rng: random.Rng, width: Int, height: Int) -> List<List<Segment>> {
   var outlines = List<List<Segment>>()
   for x in 0..width {
@@ -155,7 +177,7 @@ fn fill_square(edit rng: random.Rng, x: Int, y: Int) -> List<List<Segment>> {
 }
 
 // Returns none unless the two make one patch, with no hole and no pinch.
-fn merge(first: [Segment], second: [Segment]) -> List<Segment>? {
+pub fn merge(first: [Segment], second: [Segment]) -> List<Segment>? {
   steps = first.filter(step => not second.has(step.reversed()))
     + second.filter(step => not first.has(step.reversed()))
   if steps.size == first.size + second.size { return none }
@@ -171,6 +193,6 @@ fn merge(first: [Segment], second: [Segment]) -> List<Segment>? {
   if outline.size == steps.size { outline } else { none }
 }
 
-fn is_convex(outline: [Segment]) -> Bool {
+pub fn is_convex(outline: [Segment]) -> Bool {
   outline.all(step => outline.all(other => step.side_of(other.from) >= 0))
 }

@@ -2,9 +2,10 @@
 // since the cure is to change the drawing.
 import bitset { BitSet }
 import ./block { Block, PatchId }
-import ./cuts { reaches_right_of, runs_of }
+import ./cuts { runs_of }
 import ./geometry { Segment }
 import ./peeling { Side, sides_by_patch }
+import ./plan { lies_left, lies_right }
 
 pub fn explain(block: Block, tangles: [BitSet]) -> Text {
   sides = sides_by_patch(block)
@@ -19,7 +20,7 @@ pub fn explain(block: Block, tangles: [BitSet]) -> Text {
       }
     }
 
-    (span, blockers) = nearest_cut(sides, tangle)
+    (span, blockers) = nearest_cut(block, sides, tangle)
     lines.push(
       "  Try splitting {names_of(block, blockers)} along the line through {span.from} and {span.to}."
     )
@@ -30,15 +31,21 @@ pub fn explain(block: Block, tangles: [BitSet]) -> Text {
 
 // Returns the first of the seams that would cross the fewest patches if they ran on, and the
 // patches that it would cross.
-fn nearest_cut(sides: [List<Side>], tangle: BitSet) -> (Segment, List<PatchId>) {
-  ids = tangle.list()
-  nearest = runs_of(sides, tangle).min_by(run => ids.count(id => lies_across(sides[id], run.span)))
-    else panic("a tangle has seams")
-  (nearest.span, ids.filter(id => lies_across(sides[id], nearest.span)))
-}
+fn nearest_cut(block: Block, sides: [List<Side>], tangle: BitSet) -> (Segment, List<PatchId>) {
+  // Once these patches are split, nothing of the group lies across the line. None is split for
+  // nothing.
+  claim every id: PatchId {
+    result.1.has(id)
+      == (tangle.has(id)
+        and not lies_left(block, id, result.0)
+        and not lies_right(block, id, result.0))
+  }
 
-fn lies_across(patch: [Side], span: Segment) -> Bool {
-  reaches_right_of(patch, span) and reaches_right_of(patch, span.reversed())
+  ids = tangle.list()
+  nearest = runs_of(sides, tangle)
+      .min_by(run => ids.count(id => block.patches[id].outline.lies_across(run.span)))
+    else panic("a tangle has seams")
+  (nearest.span, ids.filter(id => block.patches[id].outline.lies_across(nearest.span)))
 }
 
 fn names_of(block: Block, ids: [PatchId]) -> Text {

@@ -1,4 +1,8 @@
-import ./fixtures { patches_of, pinwheel }
+import ./fixtures { patches_of, pinwheel, points }
+import ./geometry { Point }
+import ./samples { Sample, is_convex }
+import ./search { find_plan }
+import ./splitting { reaches_right, split }
 
 test "a pinwheel is freed by splitting one strip" {
   expect explain(pinwheel(), [BitSet.of([0, 1, 2, 3, 4])]) == """
@@ -16,4 +20,128 @@ test "an inside corner is pointed out" {
       "p0" has an inside corner at 1,1, so it has to be split.
       Try splitting "p0" along the line through 1,1 and 1,2.
     """
+}
+
+// What the message says about one group.
+data Advice {
+  group: List<Size>,
+  inside_corners: List<(Size, Point)>,
+  blockers: List<Size>,
+  line: Segment,
+}
+
+// A sample's patches are named p0, p1 and so on.
+fn ids_in(sentence: Str) -> List<Size> {
+  sentence.split('"').filter_map(word => Size.of(try (try word.strip_prefix("p")).to_int()))
+}
+
+fn points_in(sentence: Str) -> List<Point> {
+  words = sentence.words().map(word => word.trim_chars(ascii_set(".,")))
+  points(words.filter(word => word.has(',')).join(" "))
+}
+
+fn advice_for(block: Block) -> List<Advice> {
+  _ = find_plan(block) catch e {
+    paragraphs = explain(block, e.tangles).split_text("No straight line divides").list()
+    return paragraphs[1..].map(paragraph => {
+      lines = paragraph.lines()
+      last = lines[lines.size - 1]
+      [from, to] = points_in(last) else panic("a line goes through two points")
+      Advice {
+        group: ids_in(lines[0]),
+        inside_corners: lines[1..lines.size - 1].map(line => (ids_in(line)[0], points_in(line)[0])),
+        blockers: ids_in(last),
+        line: Segment { from, to },
+      }
+    })
+  }
+
+  []
+}
+
+fn expect_splitting_divides(sample: Sample, advice: Advice) {
+  parts = split(sample, advice.blockers, advice.line)
+  redrawn = Sample {
+    width: 2 * sample.width,
+    height: 2 * sample.height,
+    outlines: parts.map(part => part.outline),
+  }
+
+  // Each patch that's named is in the group, and has parts on both sides of the line.
+  expect advice.blockers.size > 0
+  for id in advice.blockers {
+    expect advice.group.has(id)
+    expect [false, true].all(side => parts.any(part => part.origin == id and part.is_right == side))
+  }
+
+  // Whatever is still stuck there lies to one side of the line.
+  for later in advice_for(redrawn.block()) {
+    stuck = later.group.map(id => parts[id])
+    if stuck.any(part => advice.group.has(part.origin)) {
+      expect stuck.all(part => advice.group.has(part.origin) and part.is_right == stuck[0].is_right)
+    }
+  }
+}
+
+fn expect_fewest_splits(sample: Sample, advice: Advice) {
+  outlines = advice.group.map(id => sample.outlines[id])
+  steps = outlines.flat_map(outline => outline)
+  seams = steps.filter(step => steps.has(step.reversed()))
+  expect seams.any(seam => advice.line.covers(seam))
+
+  counts = seams.map(
+    seam => outlines.count(
+      outline => reaches_right(outline, seam) and reaches_right(outline, seam.reversed())
+    )
+  )
+  expect counts.min() == advice.blockers.size
+}
+
+fn expect_inside_corners(sample: Sample, advice: Advice) {
+  expect advice.inside_corners.map(((id, _)) => id)
+    == advice.group.filter(id => not is_convex(sample.outlines[id]))
+  for (id, corner) in advice.inside_corners {
+    outline = sample.outlines[id]
+    expect outline.any(
+      step => step.to == corner
+        and outline.any(next => next.from == corner and step.side_of(next.to) < 0)
+    )
+  }
+}
+
+fn check_advice(sample: Sample) -> List<Advice> {
+  all = advice_for(sample.block())
+  for advice in all {
+    expect_splitting_divides(sample, advice)
+    expect_fewest_splits(sample, advice)
+    expect_inside_corners(sample, advice)
+  }
+
+  all
+}
+
+test "splitting as suggested divides the group, and no seam needs fewer splits" (seed: u64) {
+  _ = check_advice(Sample.new(seed, max_patches: 10))
+  _ = check_advice(Sample.large(seed))
+}
+
+test "the samples include slanting lines, and groups with no inside corner" {
+  set_time_limit(120s)
+  var all = List<Advice>()
+  for seed in 0..300 {
+    all.append(check_advice(Sample.new(u64(seed), max_patches: 10)))
+    all.append(check_advice(Sample.large(u64(seed))))
+  }
+
+  expect all.count(
+    advice => advice.line.from.x != advice.line.to.x and advice.line.from.y != advice.line.to.y
+  ) >= 10
+  expect all.count(advice => advice.inside_corners.is_empty()) >= 10
+}
+
+// One split is enough for the random samples.
+test "a pinwheel of wide arms is divided by splitting every strip of one" {
+  strips = each(1, 2, 5)
+  expect check_advice(Sample.striped_pinwheel(strips)).map(advice => advice.blockers.size)
+    == [strips]
 }
