@@ -1,5 +1,5 @@
 // These tests run the real main on a simulated machine.
-import server/scenarios { CommandResult, read_file, run_command, start_command }
+import server/scenarios { CommandResult, read_file, run_command, start_command, write_file }
 
 const goose: Str = embed "../examples/goose.txt"
 const house: Str = embed "../examples/house.txt"
@@ -71,6 +71,14 @@ test "a page never replaces the drawing, and isn't saved for a block with no ord
     expect read_file("goose") == goose
     expect run_command("--html page", input: partial_seam).exit_code == 1
     expect read_file("page") is none
+  })
+}
+
+test "a page replaces another file, even one of the drawing's size" with scenarios {
+  with_tool(() => {
+    write_file("page", "x".repeat(goose.size))
+    expect run_command("goose --html page").exit_code == 0
+    expect read_file("page") is some(page) and page.starts_with("<!doctype html>")
   })
 }
 

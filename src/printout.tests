@@ -4,7 +4,7 @@ import html
 // Inches from the top left of a picture.
 pub data Place { x: F64, y: F64 }
 
-pub data Shape { corners: List<Place>, fill: Text, line_width: F64 }
+pub data Shape { corners: List<Place>, fill: Text, line_color: Text, line_width: F64 }
 
 // The place is the middle of the text's baseline.
 pub data Label { text: Text, place: Place, size: F64 }
@@ -100,6 +100,7 @@ fn shape_of(tag: html.Tag, units_per_inch: F64) -> Shape {
   Shape {
     corners: corners.map(((x, y)) => Place { x: x / units_per_inch, y: y / units_per_inch }),
     fill: tag.get("fill") else "black",
+    line_color: tag.get("stroke") else "none",
     line_width: line_width / units_per_inch,
   }
 }

@@ -101,6 +101,14 @@ test "the large samples include blocks of many sections, and with no order" {
   expect outcomes.count(sections => sections is some(count) and count >= 10) >= 10
 }
 
+test "a search that runs out of effort settles for more sections" {
+  blocks = List
+    .filled_by(100, seed => Sample.large(u64(seed)).block())
+    .filter(block => tangles_of(block).is_empty())
+  hasty = blocks.sum(block => find_plan(block, effort: 0).sections.size)
+  expect hasty > blocks.sum(block => find_plan(block).sections.size)
+}
+
 type StripCount = Int where 0 <= it <= 300
 
 test "hundreds of strips round one patch are one section, however they're drawn" (

@@ -108,7 +108,7 @@ fn expect_patches(picture: Picture, outlines: [List<Place>], labels: [Text]) {
   expect picture.labels.map(label => label.text) == labels
   for index, shape in picture.shapes.last_items(outlines.size) {
     expect follows(shape, outlines[index])
-    expect shape.fill != "none" and is_near(shape.line_width, 0.01)
+    expect shape.fill != "none" and shape.line_color == "black" and is_near(shape.line_width, 0.01)
     expect fits_in(picture.labels[index], outlines[index])
   }
 
