@@ -183,7 +183,6 @@ fn stretches_of(edges: [Edge], patches: [Patch]) -> List<Stretch> {
 
   prove every end in ends { edges[0].line.has(end) }
   for done, edge in edges {
-    invariant run_between(stretches, ends)
     invariant every spot: Spot {
       owned_crossings(stretches, spot) == crossings(edges[..done], spot)
     }
@@ -195,9 +194,7 @@ fn stretches_of(edges: [Edge], patches: [Patch]) -> List<Stretch> {
     prove start < ends.size and ends[start] == from
     prove stop < ends.size and ends[stop] == to
     prove start <= stop
-    proof whole_edge(edge.segment)
     for index in start..stop {
-      invariant run_between(stretches, ends)
       invariant every spot: Spot {
         owned_crossings(stretches, spot)
           == crossings(edges[..done], spot) + crossing_up_to(edge.segment, ends[index], spot)

@@ -24,8 +24,6 @@ pub fn is_knot(block: Block, group: BitSet) -> Bool {
   ids = group.list()
   prove every id in ids {
     if id < contacts.size and is_hemmed_in(contacts[id], group) { has_two_lines(block, ids, id) }
-  } by {
-    hemmed_in_has_two_lines(block, ids, id, contacts[id])
   }
 
   ids.size > 0 and ids.all(id => is_hemmed_in(contacts[id], group))
@@ -79,7 +77,6 @@ fn is_tied_together(block: Block, contacts: [List<Contact>], group: [PatchId]) -
   var reached = BitSet.of([first]), waiting: List<PatchId> = [first]
   var blockers = Map<Line, PatchId>()
   while waiting.pop() is some(id) {
-    invariant are_all_tied(block, group, reached)
     invariant every each in waiting { reached.has(each) }
 
     for Contact { neighbor, segment } in contacts[id] {
@@ -115,8 +112,6 @@ fn contacts_by_patch(block: Block) -> List<List<Contact>> {
 
   var contacts = List.filled(block.patches.size, List<Contact>())
   for border in block.borders {
-    invariant are_contacts(block, contacts)
-
     if border.left != border.right
         and has_stretch(block.patches[border.left].outline, border.segment)
         and has_stretch(block.patches[border.right].outline, border.segment) {

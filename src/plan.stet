@@ -237,8 +237,6 @@ fn edges_within(block: Block, piece: [PatchId], seam: Segment) -> List<Segment> 
     invariant every edge in edges { seam.covers(edge) and has_edge(block, piece, edge) }
 
     for side in block.patches[id].outline.sides() {
-      invariant every edge in edges { seam.covers(edge) and has_edge(block, piece, edge) }
-
       if seam.covers(side) { edges.push(side) }
     }
   }
@@ -252,8 +250,6 @@ fn is_chain_along(edges: [Segment], seam: Segment) -> Bool {
     if result and seam.from != seam.to and spot.is_on(seam) {
       any edge in edges { spot.is_on(edge) }
     }
-  } by {
-    if spot.is_on(seam) { geometry.on_is_in_order(seam, spot) }
   }
 
   var reached = seam.ascending().from

@@ -32,12 +32,6 @@ spec fn Stretch.crossing(self, spot: Spot) -> Int {
   }
 }
 
-spec fn run_between(stretches: [Stretch], ends: [Point]) -> Bool {
-  stretches.size == ends.size - 1 and every index, stretch in stretches {
-    stretch.segment.from == ends[index] and stretch.segment.to == ends[index + 1]
-  }
-}
-
 // The crossing of the part of an edge that runs from its lower end as far as `end`.
 spec fn crossing_up_to(edge: Segment, end: Point, spot: Spot) -> Int {
   if edge.is_ascending() {
@@ -56,14 +50,5 @@ proof fn edge_runs_on(line: Line, edge: Segment, stretch: Segment) {
   } by {
     geometry.on_one_line(line, edge.ascending().from, stretch.from, stretch.to)
     geometry.crossings_add_up(edge.ascending().from, stretch.from, stretch.to, spot)
-  }
-}
-
-proof fn whole_edge(edge: Segment) {
-  claim every spot: Spot { crossing_up_to(edge, edge.ascending().from, spot) == 0 }
-  claim every spot: Spot {
-    crossing_up_to(edge, edge.ascending().to, spot) == spot.crossing(edge)
-  } by {
-    geometry.crossing_reverses(edge, spot)
   }
 }

@@ -35,24 +35,17 @@ pub proof fn in_order_is_on(line: Segment, edge: Segment, spot: Spot) {
   if from.x != to.x {
     in_proportion(to.x - from.x, to.y - from.y, x, y, spot.parts)
   }
-
-  prove spot.is_on(Segment { from, to })
 }
 
 proof fn both_parallel(x: Int, y: Int, first_x: Int, first_y: Int, second_x: Int, second_y: Int) {
   require x != 0 or y != 0
   require x * first_y == y * first_x, x * second_y == y * second_x
   claim first_x * second_y == first_y * second_x
-
-  prove x * (first_x * second_y - first_y * second_x) == 0
-  prove y * (first_x * second_y - first_y * second_x) == 0
 }
 
 proof fn in_proportion(across: Int, down: Int, x: Int, y: Int, parts: Int) {
   require across > 0, 0 <= x <= across * parts, across * y == down * x
   claim is_between(0, y, down * parts)
-
-  prove across * (down * parts - y) == down * (across * parts - x)
 }
 
 // An edge whose ends are to the right of a line stays there. It can only touch the line at an end,
@@ -70,12 +63,8 @@ pub proof fn edge_stays_right(line: Segment, edge: Segment, spot: Spot) {
   first = line.side_of(from) * spot.parts
   second = line.side_of(to) * spot.parts
   prove first >= 0 and second >= 0
-  if spot.is_at(from) {
-    prove spot.side(line) == first
-  } else if spot.is_at(to) {
-    prove spot.side(line) == second
-  } else if from.x != to.x {
-    prove spot.x != from.x * spot.parts and spot.x != to.x * spot.parts
+  if spot.is_at(from) or spot.is_at(to) { return }
+  if from.x != to.x {
     weighted_mean(
       to.x * spot.parts - spot.x,
       first,
@@ -84,7 +73,6 @@ pub proof fn edge_stays_right(line: Segment, edge: Segment, spot: Spot) {
       spot.side(line),
     )
   } else {
-    prove spot.x == from.x * spot.parts
     weighted_mean(
       to.y * spot.parts - spot.y,
       first,
@@ -107,6 +95,8 @@ pub proof fn covered_spot(seam: Segment, edge: Segment, spot: Spot) {
   claim spot.is_on(seam)
 
   edge_stays_right(seam, edge, spot)
+
+  // Both ends of the edge are between the seam's, at the spot's scale too.
   scaled_between(seam.from.x, edge.from.x, seam.to.x, spot.parts)
   scaled_between(seam.from.y, edge.from.y, seam.to.y, spot.parts)
   scaled_between(seam.from.x, edge.to.x, seam.to.x, spot.parts)
@@ -155,7 +145,8 @@ pub proof fn crossings_add_up(from: Point, middle: Point, to: Point, spot: Spot)
 
   crossing_reverses(Segment { from, to: middle }, spot)
   crossing_reverses(Segment { from: middle, to }, spot)
-  crossing_reverses(Segment { from, to }, spot)
+
+  // Two of the three points are on the same side of the spot's level.
   if spot.is_above(middle) == spot.is_above(to) {
     same_crossing(from, middle, to, spot)
   } else if spot.is_above(from) == spot.is_above(to) {
@@ -167,8 +158,6 @@ pub proof fn crossings_add_up(from: Point, middle: Point, to: Point, spot: Spot)
 
 pub proof fn crossing_reverses(edge: Segment, spot: Spot) {
   claim spot.crossing(edge.reversed()) == -spot.crossing(edge)
-
-  either_way(edge, spot)
 }
 
 proof fn same_crossing(from: Point, first: Point, second: Point, spot: Spot) {
@@ -209,12 +198,9 @@ pub proof fn crossing_from_across(line: Segment, edge: Segment, spot: Spot) {
     == height_across(line, edge.to, spot) - height_across(line, edge.from, spot)
 
   if spot.is_above(edge.from) == spot.is_above(edge.to) { return }
-  if spot.is_above(edge.to) {
-    descent_from_across(line, edge, spot)
-  } else {
-    descent_from_across(line, edge.reversed(), spot)
-    crossing_reverses(edge, spot)
-  }
+
+  // An edge that goes up is a descent, walked backward.
+  descent_from_across(line, if spot.is_above(edge.to) { edge } else { edge.reversed() }, spot)
 }
 
 proof fn descent_from_across(line: Segment, edge: Segment, spot: Spot) {
@@ -246,7 +232,6 @@ proof fn across_level_line(line: Segment, point: Point, spot: Spot) {
   claim spot.is_above(point) == (line.from.x < line.to.x)
 
   prove spot.is_above(line.from) == (line.from.x < line.to.x)
-  prove if line.from.x < line.to.x { point.y >= line.from.y } else { point.y <= line.from.y }
 }
 
 pub proof fn in_line_with_segment(line: Segment, part: Segment, point: Point) {
@@ -255,15 +240,6 @@ pub proof fn in_line_with_segment(line: Segment, part: Segment, point: Point) {
     line.side_of(part.to) == 0,
     line.side_of(point) == 0
   claim part.side_of(point) == 0
-
-  both_parallel(
-    line.to.x - line.from.x,
-    line.to.y - line.from.y,
-    part.to.x - part.from.x,
-    part.to.y - part.from.y,
-    point.x - part.from.x,
-    point.y - part.from.y,
-  )
 }
 
 pub proof fn still_opposite(line: Segment, part: Segment, left: Point, right: Point) {
@@ -272,6 +248,7 @@ pub proof fn still_opposite(line: Segment, part: Segment, left: Point, right: Po
   claim (line.side_of(left) < 0 and line.side_of(right) > 0)
     or (line.side_of(left) > 0 and line.side_of(right) < 0)
 
+  // The two segments measure the same distances, in different units.
   sides_in_proportion(line, part, left)
   sides_in_proportion(line, part, right)
   is_upright = line.from.x == line.to.x

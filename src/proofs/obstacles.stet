@@ -36,17 +36,6 @@ spec fn turns_off(first: Contact, other: Contact) -> Bool {
   first.segment.side_of(other.segment.from) != 0 or first.segment.side_of(other.segment.to) != 0
 }
 
-proof fn hemmed_in_has_two_lines(block: Block, group: [PatchId], id: PatchId, contacts: [Contact]) {
-  require every contact in contacts { is_contact(block, id, contact) }
-  require any first in contacts {
-    any other in contacts {
-      group.has(first.neighbor) and group.has(other.neighbor) and turns_off(first, other)
-    }
-  }
-
-  claim has_two_lines(block, group, id)
-}
-
 proof fn knot_needs_sections(block: Block, group: [PatchId]) {
   require group.size > 0, every id in group { has_two_lines(block, group, id) }
   claim needs_sections(block)
@@ -54,8 +43,6 @@ proof fn knot_needs_sections(block: Block, group: [PatchId]) {
   prove every section: Section { not is_sewable(block, [section], []) } by {
     if is_sewable(block, [section], []) {
       knot_is_on_no_paper(block, group, section, section.patches.size)
-      prove plan.piece_of([section]) == section.patches
-      prove every id in group { id < block.patches.size and section.patches.has(id) }
     }
   }
 }
@@ -65,15 +52,11 @@ proof fn knot_is_on_no_paper(block: Block, group: [PatchId], section: Section, c
   require is_one_paper(block, section), 1 <= count <= section.patches.size
   claim any id in group { not section.patches[..count].has(id) }
 
-  if count == 1 {
-    prove has_two_lines(block, group, group[0])
-    return
-  }
+  if count == 1 { return }
 
   sewn = section.patches[..count - 1]
   last = section.patches[count - 1]
   knot_is_on_no_paper(block, group, section, count - 1)
-  prove section.patches[..count] == sewn + [last]
   if every id in group { id == last or sewn.has(id) } {
     last_has_one_line(block, group, sewn, last, section.seams[count - 2])
   }

@@ -21,32 +21,10 @@ proof fn labels_are_distinct(sections: [PatternSection]) {
   }
 }
 
+// The letters end where the digits begin, and each stands for just one number.
 proof fn label_reads_back(section: Int, number: Int, other_section: Int, other_number: Int) {
   require section >= 0, number >= 0, other_section >= 0, other_number >= 0
   require letters(section) + signed_decimal(number)
     == letters(other_section) + signed_decimal(other_number)
   claim section == other_section and number == other_number
-
-  // The letters end where the digits begin.
-  label = letters(section) + signed_decimal(number)
-  prove '0' <= label[letters(section).size] <= '9'
-  prove '0' <= label[letters(other_section).size] <= '9'
-  prove letters(section).size == letters(other_section).size
-  prove letters(section) == label[..letters(section).size]
-  prove signed_decimal(number) == label[letters(section).size..]
-  letters_read_back(section, other_section)
-  distinct_ints_print_differently(number, other_number)
-}
-
-proof fn letters_read_back(first: Int, second: Int) {
-  require first >= -1, second >= -1, letters(first) == letters(second)
-  claim first == second
-  decreases first + 1
-
-  if first >= 0 {
-    prove letters(first / 26 - 1) == letters(first)[..letters(first).size - 1]
-    prove letters(first)[letters(first).size - 1] == 65 + first % 26
-    prove letters(second)[letters(second).size - 1] == 65 + second % 26
-    letters_read_back(first / 26 - 1, second / 26 - 1)
-  }
 }

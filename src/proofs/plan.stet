@@ -42,6 +42,8 @@ proof fn edge_stays_right_of(seam: Segment, edge: Segment, spot: Spot) {
 
   geometry.edge_stays_right(seam, edge, spot)
   if spot.side(seam) > 0 { return }
+
+  // The edge touches the seam's line at one end, or lies along it.
   if spot.is_at(edge.from) {
     geometry.covered_spot(seam, Segment { from: edge.from, to: edge.from }, spot)
   } else if spot.is_at(edge.to) {
@@ -76,9 +78,9 @@ proof fn pieces_meet_only_on(seam: Segment, block: Block, left: [PatchId], right
   claim every spot: Spot {
     if reaches(block, left, spot) and reaches(block, right, spot) { spot.is_on(seam) }
   } by {
+    // Each piece keeps to its own side, except along the seam.
     piece_stays_right_of(seam.reversed(), block, left, spot)
     piece_stays_right_of(seam, block, right, spot)
-    geometry.either_way(seam, spot)
   }
 }
 

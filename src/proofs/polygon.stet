@@ -5,14 +5,10 @@ pub proof fn opposite_sides_are_apart(line: Segment, left: Polygon, right: Polyg
   require line.from != line.to, left.is_left_of(line), right.is_right_of(line)
   claim left.turns_round(spot) == 0 or right.turns_round(spot) == 0
 
+  // The spot is across the line from one of them.
   if spot.is_left_of(line) {
     no_turns_from_across(line, right, spot)
   } else {
-    geometry.either_way(line, spot)
-    prove every corner in left.corners { line.reversed().side_of(corner) >= 0 } by {
-      geometry.either_way(line, Spot.at(corner))
-    }
-
     no_turns_from_across(line.reversed(), left, spot)
   }
 }
@@ -53,7 +49,6 @@ proof fn outline_keeps_its_side(line: Segment, polygon: Polygon, spot: Spot) {
   edge = polygon.edges().first_where(each => spot.is_on(each)) else return
   if polygon.is_right_of(line) { geometry.edge_stays_right(line, edge, spot) }
   if polygon.is_left_of(line) {
-    geometry.either_way(line, spot)
     geometry.either_way(line, Spot.at(edge.from))
     geometry.either_way(line, Spot.at(edge.to))
     geometry.edge_stays_right(line.reversed(), edge, spot)

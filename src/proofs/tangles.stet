@@ -13,7 +13,6 @@ pub proof fn tangle_has_no_order(
 
   if is_sewable(block, sections, joins) {
     tangle_is_in_no_piece(block, group, sections, joins, joins.size, 0, sections.size)
-    prove every id in group { piece_of(sections).has(id) }
   }
 }
 
@@ -39,7 +38,6 @@ proof fn tangle_is_in_no_piece(
 
   if end == start + 1 {
     tangle_is_on_no_paper(block, group, sections[start], sections[start].patches.size)
-    prove piece_of(sections[start..end]) == sections[start].patches
     return
   }
 
@@ -57,8 +55,6 @@ proof fn tangle_is_in_no_piece(
     left = piece_of(sections[start..middle])
     right = piece_of(sections[middle..end])
     prove sections[start..end] == sections[start..middle] + sections[middle..end]
-    flat_map_join(sections[start..middle], sections[middle..end], section => section.patches)
-    prove piece_of(sections[start..end]) == left + right
     seam_keeps_tangle_whole(block, group, left, right, joins[index].seam)
   }
 }
@@ -68,8 +64,10 @@ proof fn tangle_is_on_no_paper(block: Block, group: [PatchId], section: Section,
   claim not is_within(group, section.patches[..count])
 
   if count == 1 { return }
-  sewn = section.patches[..count - 1]
   tangle_is_on_no_paper(block, group, section, count - 1)
+
+  // The last seam can't part the tangle, so it was all there before that patch.
+  sewn = section.patches[..count - 1]
   seam_keeps_tangle_whole(
     block,
     group,
@@ -77,7 +75,6 @@ proof fn tangle_is_on_no_paper(block: Block, group: [PatchId], section: Section,
     [section.patches[count - 1]],
     section.seams[count - 2],
   )
-  prove section.patches[..count] == sewn + [section.patches[count - 1]]
 }
 
 proof fn seam_keeps_tangle_whole(
@@ -89,8 +86,6 @@ proof fn seam_keeps_tangle_whole(
 ) {
   require is_tangle(block, group), is_seam_between(block, left, right, seam)
   claim if is_within(group, left + right) { is_within(group, left) or is_within(group, right) }
-
-  prove not divides(block, group, seam)
 }
 
 proof fn sewn_patches_are_apart(block: Block, sections: [Section], joins: [Join]) {
