@@ -39,3 +39,14 @@ code=0
 "$PROGRAM" stuck 2> err || code=$?
 [ "$code" = 1 ]
 grep -qx 'No straight line divides these patches: "ell", "inset"' err
+
+# Four strips chase each other round a grid, so all 10,004 patches are one tangle.
+awk "$square"' BEGIN {
+  print "block 102 102"
+  for (x = 1; x <= 100; x++) for (y = 1; y <= 100; y++) box(x, y, x + 1, y + 1)
+  box(0, 0, 101, 1); box(101, 0, 102, 101); box(1, 101, 102, 102); box(0, 1, 1, 102)
+}' > framed
+code=0
+"$PROGRAM" framed 2> err || code=$?
+[ "$code" = 1 ]
+[ "$(grep '^No straight line' err | tr ',' '\n' | wc -l)" -eq 10004 ]
