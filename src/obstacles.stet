@@ -57,7 +57,14 @@ pub fn are_tangles(block: Block, groups: [BitSet]) -> Bool {
   }
 
   contacts = contacts_by_patch(block)
-  groups.all(group => is_tied_together(block, contacts, group.list()))
+  for index, group in groups {
+    // This isn't needed, but the proof takes a long search without it.
+    invariant every earlier in groups[..index] { is_tangle(block, earlier.list()) }
+
+    if not is_tied_together(block, contacts, group.list()) { return false }
+  }
+
+  true
 }
 
 pub spec fn has_no_order(block: Block) -> Bool {
