@@ -26,6 +26,12 @@ test "a number that doesn't fit in its patch is left out" {
   expect sketch.contains("2") and not sketch.contains("1")
 }
 
+test "a sliver's number isn't written in the patch beside it" {
+  block = Block.new(17, 48, patches_of(["0,0 17,0 17,48", "0,0 17,48 0,1", "0,1 17,48 0,48"]))
+  sketch = sketches_of(block)[0]
+  expect sketch.contains("1") and sketch.contains("3") and not sketch.contains("2")
+}
+
 test "any block's sketches fit in a terminal" (width: Length, height: Length, seed: u64) {
   for sketch in sketches_of(slashed_block(width, height, seed)) {
     expect sketch.lines().size <= 37 and sketch.lines().all(line => line.size <= 80)
