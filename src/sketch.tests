@@ -45,26 +45,45 @@ test "strips past the ninth have both their digits" {
     == [12, 11, 10, 9, 8, 7, 6, 5, 4, 3, 2, 1]
 }
 
-// At this size a square is two rows by four columns, and a sketch is indented by four.
-test "every digit is inside the patch that it numbers" {
-  for seed in 0..1000 {
-    block = slashed_block(12, 12, u64(seed))
-    for section in Pattern.new(block, find_plan(block)).sections {
-      corners = section.patches.flat_map(patch => patch.corners)
-      left = corners.map(corner => corner.x).min() else panic("it has corners")
-      top = corners.map(corner => corner.y).min() else panic("it has corners")
-      for y, row in draw(section, 12).lines() {
-        for x, mark in row.bytes {
-          if not mark.is_digit() { continue }
+// A sketch is indented by four, and a character is twice as tall as it's wide.
+fn expect_digits_inside(block: Block) {
+  extent = max(block.width, block.height)
+  for section in Pattern.new(block, find_plan(block)).sections {
+    corners = section.patches.flat_map(patch => patch.corners)
+    left = corners.map(corner => corner.x).min() else panic("it has corners")
+    top = corners.map(corner => corner.y).min() else panic("it has corners")
+    Canvas { rows, squares, .. } = Canvas.new(section, extent)
+    if extent == 12 { expect (rows, squares) == (2, 1) }
 
-          outline = section.patches[number_at(row, x) - 1].corners.map(at => Point {
-            x: 4 + 4 * (at.x - left),
-            y: 2 * (at.y - top),
-          })
+    for y, row in draw(section, extent).lines() {
+      for x, mark in row.bytes {
+        if not mark.is_digit() { continue }
 
-          expect sides_of(outline).all(side => side.side_of(Point { x, y }) < 0)
+        for Segment { from, to } in sides_of(section.patches[number_at(row, x) - 1].corners) {
+          across = (x - 4) * squares - 2 * rows * (from.x - left)
+          down = 2 * y * squares - 2 * rows * (from.y - top)
+          expect (to.x - from.x) * down < (to.y - from.y) * across
         }
       }
+    }
+  }
+}
+
+test "every digit is inside the patch that it numbers" {
+  for seed in 0..1000 { expect_digits_inside(slashed_block(12, 12, u64(seed))) }
+}
+
+test "every digit is inside its patch at any scale" (width: Length, height: Length, seed: u64) {
+  expect_digits_inside(slashed_block(width, height, seed))
+}
+
+// Few random blocks have a patch that's thin enough for rounding to matter.
+test "every digit is inside its patch, at each slope of a sliver" {
+  for width in 10..60 {
+    for height in 37..60 {
+      far = "{width},{height}"
+      outlines = ["0,0 {width},0 {far}", "0,0 {far} 0,1", "0,1 {far} 0,{height}"]
+      expect_digits_inside(Block.new(width, height, patches_of(outlines.map(each => each[..]))))
     }
   }
 }
