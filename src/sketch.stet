@@ -21,9 +21,8 @@ pub fn draw(section: PatternSection, block_extent: Int) -> Text {
     canvas.draw_edge(edge)
   }
 
-  outlines = section.patches.map(patch => patch.corners.map(corner => canvas.cell_of(corner)))
-  for cell in outlines.flat_map(outline => outline) { canvas.cells[cell.y][cell.x] = '+' }
-  for index, outline in outlines { canvas.write_inside(outline, "{index + 1}") }
+  for cell in edges.map(edge => canvas.cell_of(edge.from)) { canvas.cells[cell.y][cell.x] = '+' }
+  for index, patch in section.patches { canvas.write_inside(patch.corners, "{index + 1}") }
 
   canvas.cells.map(row => "    {row.trim_end().utf8_lossy()}\n").join("")
 }
@@ -87,18 +86,26 @@ fn Canvas.write_inside(edit self, outline: [Point], text: Str) {
   for y, row in @cells {
     for x in 0..=row.size - text.size {
       if row[x..x + text.size].all(cell => cell == ' ')
-          and is_inside(sides, Point { x, y })
-          and is_inside(sides, Point { x: x + text.size - 1, y }) {
+          and @is_inside(sides, Point { x, y })
+          and @is_inside(sides, Point { x: x + text.size - 1, y }) {
         places.push(Point { x, y })
       }
     }
   }
 
-  place = places.min_by(cell => outline.sum(corner => squared_distance(cell, corner))) else return
+  corners = outline.map(corner => @cell_of(corner))
+  place = places.min_by(cell => corners.sum(corner => squared_distance(cell, corner))) else return
   for offset, digit in text.bytes { @cells[place.y][place.x + offset] = digit }
 }
 
-fn is_inside(sides: [Segment], cell: Point) -> Bool { sides.all(side => side.side_of(cell) < 0) }
+// The sides aren't rounded to cells, since that could move a thin patch onto its neighbor.
+fn Canvas.is_inside(self, sides: [Segment], cell: Point) -> Bool {
+  sides.all(side => {
+    (x, y) = @scaled(side.from)
+    (end_x, end_y) = @scaled(side.to)
+    (end_x - x) * (cell.y * @squares - y) < (end_y - y) * (cell.x * @squares - x)
+  })
+}
 
 fn squared_distance(first: Point, second: Point) -> Int {
   (first.x - second.x).pow(2) + ((first.y - second.y) * columns_per_row).pow(2)
