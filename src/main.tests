@@ -46,6 +46,15 @@ test "bad input exits with 2" with scenarios {
   })
 }
 
+test "a drawing's color codes never reach the terminal" with scenarios {
+  start = each("", "block ", "block 1 ", "block 1 1\n", "block 1 1\na: ", "block 1 1\na: 0,")
+  end = each("", " 1", ": 0,0")
+  with_tool(() => {
+    result = run_command("", input: "{start}\u{1b}[8m{end}")
+    expect result.exit_code == 2 and not result.stderr.contains("\u{1b}")
+  })
+}
+
 test "a reader that goes away ends the tool with 141" with scenarios {
   with_tool(() => {
     process = start_command("goose")
