@@ -2,6 +2,7 @@
 //
 //   block 4 2            # its width and height, in squares
 //   goose: 0,2 2,0 4,2   # a patch's name and its corners
+import system
 import unicode
 import ./block { Block, Length, LooseEdge, Misfit, Patch }
 import ./geometry { Coordinate, Point, max_coordinate }
@@ -26,7 +27,8 @@ pub fn parse(bytes: [u8]) -> Block {
         patches.push(patch)
       }
     } catch e {
-      refuse("line {index + 1}: {e.message}")
+      // The message may quote the line, so its control characters are escaped.
+      refuse("line {index + 1}: {system.unquoted_line(e.message)}")
     }
   }
 
