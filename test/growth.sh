@@ -8,9 +8,11 @@ square='function box(left, top, right, bottom) {
 }'
 
 # The limit is on processor time, so that a busy machine doesn't fail the test.
-expect_summary() {
-  (ulimit -t 100; exec "$PROGRAM" "$1") > out || { echo "$1: failed, or took too long"; exit 1; }
-  [ "$(head -n 1 out)" = "$2" ] || { echo "$1: expected '$2', but got: $(head -n 1 out)"; exit 1; }
+expect_result() {
+  code=0
+  (ulimit -t 100; exec "$PROGRAM" "$1") > out 2>&1 || code=$?
+  result="$code $(head -n 1 out)"
+  [ "$result" = "$2 $3" ] || { echo "$1: expected '$2 $3', but got '$result'"; exit 1; }
 }
 
 # Any of 4,000 rows of bricks can be cut from the next.
@@ -18,4 +20,23 @@ awk "$square"' BEGIN {
   print "block 3 4000"
   for (y = 0; y < 4000; y++) { box(0, y, 1 + y % 2, y + 1); box(1 + y % 2, y, 3, y + 1) }
 }' > bricks
-expect_summary bricks 'Block 3 by 4000: 8,000 patches in 4,000 sections.'
+expect_result bricks 0 'Block 3 by 4000: 8,000 patches in 4,000 sections.'
+
+# One patch has 20,000 sides. Each of 2,000 cuts below it leaves 900 wedges to peel off it.
+awk "$square"' BEGIN {
+  wedges = 900; top = 500000; bottom = top + 19100
+  print "block", wedges, bottom + 2000
+  for (y = bottom; y < bottom + 2000; y++) box(0, y, wedges, y + 1)
+  for (x = 0; x < wedges; x++) {
+    y = x * (x + 1) / 2
+    printf "p%d: %d,%d %d,%d %d,%d\n", count++, x, y, wedges, y + x * (wedges - x), wedges, y + (x + 1) * (wedges - x)
+  }
+  printf "curve:"
+  for (x = 0; x <= wedges; x++) printf " %d,%d", x, x * (x + 1) / 2
+  printf " %d,%d", wedges, bottom
+  for (y = bottom; y >= top; y--) printf " %d,%d", 1 + y % 2, y
+  printf " 0,%d\nsaw: 0,%d", top, bottom
+  for (y = bottom; y >= top; y--) printf " %d,%d", 1 + y % 2, y
+  printf " 0,%d\n", top
+}' > wedges
+expect_result wedges 1 "quilt: this block can't be sewn with straight seams alone"
