@@ -12,6 +12,16 @@ pub data Run { span: Segment, sewn: Int }
 
 // The patch that's drawn first is always on the left of a cut.
 pub fn cuts_of(sides: [List<Side>], piece: BitSet) -> List<Cut> {
+  spans_across(sides, piece).map(span => cut_along(sides, piece, span))
+}
+
+// Returns the middle one of the piece's cuts, going by where they start, without making the others.
+pub fn middle_cut(sides: [List<Side>], piece: BitSet) -> Cut? {
+  spans = spans_across(sides, piece).sorted_by(span => (span.from, span.to))
+  cut_along(sides, piece, try spans.get(spans.size / 2))
+}
+
+fn spans_across(sides: [List<Side>], piece: BitSet) -> List<Segment> {
   var rim = Set<Point>()
   for id in piece.iter() {
     for side in sides[id] {
@@ -23,7 +33,7 @@ pub fn cuts_of(sides: [List<Side>], piece: BitSet) -> List<Cut> {
     .filter(
       run => run.sewn == run.span.grid_length() and rim.has(run.span.from) and rim.has(run.span.to)
     )
-    .map(run => cut_along(sides, piece, run.span))
+    .map(run => run.span)
 }
 
 pub fn runs_of(sides: [List<Side>], piece: BitSet) -> List<Run> {

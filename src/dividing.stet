@@ -1,6 +1,6 @@
 // Chooses the cuts that divide a block into the fewest sections.
 import bitset { BitSet }
-import ./cuts { Cut, cuts_of }
+import ./cuts { Cut, cuts_of, middle_cut }
 import ./peeling { Side, peel }
 
 // The number of ways to divide a block can grow exponentially. After this much effort, which is
@@ -15,11 +15,15 @@ data Choice { section_count: Int, cut: Cut? }
 pub type Divider {
   pub readonly sides: List<List<Side>>,
   effort_left: Int,
+  overdraft: Int,  // how far below zero the effort may go, for ranking cuts
   choices: Map<List<u64>, Choice> = Map(),
 }
 
+// Just ranking the cuts can take the cube of the number of patches. The overdraft is enough for a
+// grid of any size, and after it each remaining piece is cut in the middle.
 pub fn Divider.new(take sides: List<List<Side>>, effort: Int) -> Divider {
-  Divider { sides, effort_left: effort }
+  overdraft = effort + 2 * sides.size * sides.size
+  Divider { sides, effort_left: effort, overdraft }
 }
 
 // Returns none if the piece needs no cut, or has none.
@@ -61,6 +65,11 @@ fn Divider.try_cuts(edit self, piece: BitSet) -> Choice {
 // The most promising cut comes first: the one that puts the most patches into finished sections,
 // and then the most even one.
 fn Divider.ranked_cuts(self, piece: BitSet) -> List<Cut> {
+  if @effort_left < -@overdraft {
+    cut = middle_cut(@sides, piece) else return []
+    return [cut]
+  }
+
   cuts_of(@sides, piece)
     .map(cut => (@finished_size(cut.left) + @finished_size(cut.right), cut))
     .sorted_by(((finished, cut)) => (-finished, max(cut.left.count(), cut.right.count())))
