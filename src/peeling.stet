@@ -40,19 +40,24 @@ pub fn peel(sides: [List<Side>], piece: BitSet) -> Section? {
 // patch that's drawn latest comes off first, which keeps the sewing close to the order of the
 // drawing.
 pub fn peel_loose(sides: [List<Side>], piece: BitSet) -> Peeled {
-  var rest = copy piece
-  var loose = Heap.of(piece.list().filter(id => only_seam(sides[id], piece) is not none), is_later)
+  var rest = copy piece, finders = List.filled(sides.size, SeamFinder {})
+  var loose = Heap.of(
+    piece.list().filter(id => finders[id].only_seam(sides[id], piece) is not none),
+    is_later,
+  )
   var patches = List<PatchId>(), seams = List<Segment>()
   size = piece.count()
   while patches.size < size - 1 {
     id = loose.pop(is_later) else break
     if not rest.remove(id) { continue }
 
-    seam = only_seam(sides[id], rest) else panic("a loose patch stays loose")
+    seam = finders[id].only_seam(sides[id], rest) else panic("a loose patch stays loose")
     patches.push(id)
     seams.push(seam.segment)
     for neighbor in seam.neighbors {
-      if only_seam(sides[neighbor], rest) is not none { loose.push(neighbor, is_later) }
+      if finders[neighbor].only_seam(sides[neighbor], rest) is not none {
+        loose.push(neighbor, is_later)
+      }
     }
   }
 
@@ -61,9 +66,22 @@ pub fn peel_loose(sides: [List<Side>], piece: BitSet) -> Peeled {
 
 pub fn Side.is_inside(self, piece: BitSet) -> Bool { @neighbors.any(id => piece.has(id)) }
 
-fn only_seam(sides: [Side], piece: BitSet) -> read Side? {
-  if sides.count(side => side.is_inside(piece)) != 1 { return none }
-  sides.first_where(side => side.is_inside(piece))
+// Where a patch's first two seams were last found among its sides. A piece only shrinks as it's
+// peeled, so each search can go on from there.
+type SeamFinder { first: Size = 0, second: Size = 0 }
+
+fn SeamFinder.only_seam(edit self, sides: [Side], piece: BitSet) -> read Side? {
+  @first = next_seam(sides, piece, @first)
+  @second = next_seam(sides, piece, max(@second, @first + 1))
+  if @second < sides.size { return none }
+  sides.get(@first)
+}
+
+// The result is past the last side if there's no seam from `start` on.
+fn next_seam(sides: [Side], piece: BitSet, start: Size) -> Size {
+  var index = start
+  while index < sides.size and not sides[index].is_inside(piece) { index += 1 }
+  index
 }
 
 fn is_later(first: PatchId, second: PatchId) -> Bool { first > second }
