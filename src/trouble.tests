@@ -22,6 +22,20 @@ test "an inside corner is pointed out" {
     """
 }
 
+// Four triangles, from the sides of the block to one point.
+fn envelope(width: Int, height: Int, x: Int, y: Int) -> Block {
+  rim: List<Text> = ["0,0", "{width},0", "{width},{height}", "0,{height}", "0,0"]
+  outlines = List.filled_by(4, at => "{rim[at]} {rim[at + 1]} {x},{y}")
+  Block.new(width, height, patches_of(outlines.map(outline => outline[..])))
+}
+
+test "a split that ends between the grid's lines says how to enlarge the drawing" {
+  expect explain(envelope(4, 4, 2, 3), [BitSet.of([0, 1, 2, 3])]).lines()[2..] == [
+    `  Try splitting "p2" along the line through 2,3 and 4,0.`,
+    "  That needs a corner between grid lines, so first multiply the size and every point by 3.",
+  ]
+}
+
 // What the message says about one group.
 data Advice {
   group: List<Size>,
