@@ -2,7 +2,7 @@ import ./fixtures { patches_of, pinwheel, points }
 import ./geometry { Point }
 import ./samples { Sample, is_convex }
 import ./search { find_plan }
-import ./splitting { reaches_right, split }
+import ./splitting { reaches_right, scaled, split }
 
 test "a pinwheel is freed by splitting one strip" {
   expect explain(pinwheel(), [BitSet.of([0, 1, 2, 3, 4])]) == """
@@ -42,6 +42,7 @@ data Advice {
   inside_corners: List<(Size, Point)>,
   blockers: List<Size>,
   line: Segment,
+  factor: Int?,  // how many times larger to draw the block, or none if that's said not to help
 }
 
 // A sample's patches are named p0, p1 and so on.
@@ -54,11 +55,14 @@ fn points_in(sentence: Str) -> List<Point> {
   points(words.filter(word => word.has(',')).join(" "))
 }
 
+fn last_number_in(sentence: Str) -> Int? { (try sentence.words().last()).trim_suffix(".").to_int() }
+
 fn advice_for(block: Block) -> List<Advice> {
   _ = find_plan(block) catch e {
     paragraphs = explain(block, e.tangles).split_text("No straight line divides").list()
     return paragraphs[1..].map(paragraph => {
-      lines = paragraph.lines()
+      (splitting, enlarging) = paragraph.cut_text("\n  That needs a corner")
+      lines = splitting.lines()
       last = lines[lines.size - 1]
       [from, to] = points_in(last) else panic("a line goes through two points")
       Advice {
@@ -66,6 +70,7 @@ fn advice_for(block: Block) -> List<Advice> {
         inside_corners: lines[1..lines.size - 1].map(line => (ids_in(line)[0], points_in(line)[0])),
         blockers: ids_in(last),
         line: Segment { from, to },
+        factor: if enlarging is some(sentence) { last_number_in(sentence) } else { 1 },
       }
     })
   }
@@ -123,9 +128,33 @@ fn expect_inside_corners(sample: Sample, advice: Advice) {
   }
 }
 
+// Walks along each side that the line crosses, and looks for a point of the grid that's on both.
+fn can_be_drawn(block: Block, advice: Advice, factor: Int) -> Bool {
+  line = scaled(advice.line, factor)
+  advice.blockers.flat_map(id => block.patches[id].outline.sides()).all(side => {
+    Segment { from, to } = scaled(side, factor)
+    steps = (to.x - from.x).gcd(to.y - from.y)
+    line.side_of(from).sign() == line.side_of(to).sign() or any step in 0..=steps {
+      line.side_of(Point {
+        x: from.x + (to.x - from.x) / steps * step,
+        y: from.y + (to.y - from.y) / steps * step,
+      }) == 0
+    }
+  })
+}
+
+fn expect_least_factor(block: Block, advice: Advice) {
+  factor = advice.factor else panic("a small block can be enlarged")
+  for tried in 1..=factor {
+    expect can_be_drawn(block, advice, tried) == (tried == factor)
+  }
+}
+
 fn check_advice(sample: Sample) -> List<Advice> {
-  all = advice_for(sample.block())
+  block = sample.block()
+  all = advice_for(block)
   for advice in all {
+    expect_least_factor(block, advice)
     expect_splitting_divides(sample, advice)
     expect_fewest_splits(sample, advice)
     expect_inside_corners(sample, advice)
@@ -158,4 +187,27 @@ test "a pinwheel of wide arms is divided by splitting every strip of one" {
   strips = each(1, 2, 5)
   expect check_advice(Sample.striped_pinwheel(strips)).map(advice => advice.blockers.size)
     == [strips]
+}
+
+type Inner = Int where 1 <= it <= 8
+
+test "a split at any slope can be drawn at the size that's given, and at no smaller one" (
+  x: Inner,
+  y: Inner,
+  bends: [Inner; 4],
+) {
+  zigzag = List.filled_by(4, at => "{bends[at]},{3 * at}").join(" ")
+  halves: List<Text> = ["0,0 {zigzag} 0,9", "9,0 {zigzag} 9,9"]
+  torn = Block.new(9, 9, patches_of(halves.map(half => half[..])))
+  for block in [envelope(9, 9, x, y), torn] {
+    for advice in advice_for(block) { expect_least_factor(block, advice) }
+  }
+}
+
+test "a drawing is never to be enlarged past the limit on its size" {
+  (length, fits) = each((333_333, true), (333_334, false))
+  (width, height, rest) =
+    each((length, 4, "4,0 {length},0 {length},4 4,4"), (4, length, "0,4 4,4 4,{length} 0,{length}"))
+  block = Block.new(width, height, envelope(4, 4, 2, 3).patches + patches_of([rest[..]]))
+  expect advice_for(block)[0].factor == if fits { 3 } else { none }
 }
