@@ -4,8 +4,9 @@
 - **What shape is a block?** The spec doesn't say. Here it's a rectangle.
 - **May a corner fall between the lines of the graph paper?** Here it may not, so that all the
   geometry is exact. A design that needs half squares is drawn at twice the size. So a
-  suggested split along a slanting line may need the block to be redrawn larger, and the message
-  doesn't say so.
+  suggested split along a slanting line often needs the block to be redrawn larger. The message says
+  by how much, or that no size would do. It could suggest a line that fits the grid instead, where
+  there is one, though that may split more patches.
 - **Which patches are "troublesome"?** Here they're the groups that are left when every possible
   straight line has been cut, and that no line divides.
 

@@ -70,6 +70,18 @@ pub fn Segment.touches(self, other: Segment) -> Bool {
     or other.has(@to)
 }
 
+// Returns how many times larger the drawing has to be, for this segment's line to cross the edge at
+// a point of the grid. That's 1 if it doesn't cross the edge.
+pub fn Segment.factor_to_cross(self, edge: Segment) -> Int {
+  if not @separates(edge.from, edge.to) { return 1 }
+
+  // The edge passes `steps` points of the grid, and is crossed after `before / whole` of them.
+  steps = (edge.to.x - edge.from.x).gcd(edge.to.y - edge.from.y)
+  before = @side_of(edge.from).abs()
+  whole = before + @side_of(edge.to).abs()
+  whole / whole.gcd(before * steps)
+}
+
 fn Segment.separates(self, first: Point, second: Point) -> Bool {
   @side_of(first).sign() * @side_of(second).sign() < 0
 }

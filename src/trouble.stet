@@ -3,9 +3,11 @@
 import bitset { BitSet }
 import ./block { Block, PatchId }
 import ./cuts { runs_of }
-import ./geometry { Segment }
+import ./geometry { Segment, max_coordinate }
 import ./peeling { Side, sides_by_patch }
 import ./plan { lies_left, lies_right }
+
+const off_grid = "That needs a corner between grid lines"
 
 pub fn explain(block: Block, tangles: [BitSet]) -> Text {
   sides = sides_by_patch(block)
@@ -24,6 +26,12 @@ pub fn explain(block: Block, tangles: [BitSet]) -> Text {
     lines.push(
       "  Try splitting {names_of(block, blockers)} along the line through {span.from} and {span.to}."
     )
+    match factor_to_split(block, blockers, span) {
+      some(1) => {}
+      some(factor) =>
+        lines.push("  {off_grid}, so first multiply the size and every point by {factor}.")
+      none => lines.push("  {off_grid}, even at the largest size, so a seam may have to move.")
+    }
   }
 
   lines.join("\n")
@@ -46,6 +54,19 @@ fn nearest_cut(block: Block, sides: [List<Side>], tangle: BitSet) -> (Segment, L
       .min_by(run => ids.count(id => block.patches[id].outline.lies_across(run.span)))
     else panic("a tangle has seams")
   (nearest.span, ids.filter(id => block.patches[id].outline.lies_across(nearest.span)))
+}
+
+// Returns how many times larger to draw the block, so that the split's new corners are on the grid,
+// or none if no block can be that large.
+fn factor_to_split(block: Block, ids: [PatchId], line: Segment) -> Int? {
+  var factor = 1
+  for side in ids.flat_map(id => block.patches[id].outline.sides()) {
+    needed = line.factor_to_cross(side)
+    factor *= needed / needed.gcd(factor)
+    if factor > max_coordinate / max(block.width, block.height) { return none }
+  }
+
+  factor
 }
 
 fn names_of(block: Block, ids: [PatchId]) -> Text {
