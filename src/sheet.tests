@@ -25,6 +25,16 @@ test "the front view is the right way round" {
   expect page_for(flag, 8).contains(`<polygon points="28.00,28.00 103.00,28.00 28.00,178.00"`)
 }
 
+test "the front view tints the house's patches by their section" {
+  front = Printout.new(page_for(house, 6)).pictures[0]
+  for first, one in front.shapes {
+    for second, other in front.shapes {
+      expect (one.fill == other.fill)
+        == (front.labels[first].text[0] == front.labels[second].text[0])
+    }
+  }
+}
+
 test "names are escaped" {
   expect page_for(flag, 6).contains("Sew in this order: A1 &lt;red&gt;, A2 blue &amp; white.")
 }

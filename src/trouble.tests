@@ -189,6 +189,24 @@ test "a pinwheel of wide arms is divided by splitting every strip of one" {
     == [strips]
 }
 
+test "of a pinwheel's unequal arms, the one of the fewest strips is split" {
+  counts = [each(2, 3, 6), each(2, 3, 6), each(2, 3, 6), each(2, 3, 6)]
+  var outlines: List<Text> = ["6,6 7,6 7,7 6,7"]
+  for turns, count in counts {
+    depth = 6 / count
+    for strip in 0..count {
+      top = strip * depth
+      var corners = points("0,{top} 7,{top} 7,{top + depth} 0,{top + depth}")
+      for _ in 0..turns { corners = corners.map(at => Point { x: 13 - at.y, y: at.x }) }
+      outlines.push(corners.map(corner => "{corner}").join(" "))
+    }
+  }
+
+  [advice] = advice_for(Block.new(13, 13, patches_of(outlines.map(outline => outline[..]))))
+    else panic("a pinwheel is one tangle")
+  expect counts.min() == advice.blockers.size
+}
+
 type Inner = Int where 1 <= it <= 8
 
 test "a split at any slope can be drawn at the size that's given, and at no smaller one" (
