@@ -54,6 +54,11 @@ pub type Misfit =
 pub data LooseEdge { name: Text?, segment: Segment }
 
 pub fn Block.new(width: Length, height: Length, take patches: List<Patch>) -> Block {
+  // The block is the one that was drawn, with no patch dropped, added or changed to make it fit.
+  claim if succeeds {
+    result.width == width and result.height == height and result.patches == old patches
+  }
+
   for patch in patches {
     if patch.outline.corners.first_where(at => at.x > width or at.y > height) is some(corner) {
       fail Misfit.outside(patch.name, corner)
