@@ -9,6 +9,14 @@
   there is one, though that may split more patches.
 - **Which patches are "troublesome"?** Here they're the groups that are left when every possible
   straight line has been cut, and that no line divides.
+- **What should happen to a section that's larger than the paper?** Here it's one picture at its
+  true size, with no warning, so a printer has to cut it off, break it or shrink it. The house at
+  `--width 12` has two that are over 12 inches wide. They could be tiled over several sheets.
+- **May `--html` replace any file?** Here it replaces any but one that holds exactly the drawing
+  that was read. So `quilt --html a.txt b.txt` destroys the drawing in a.txt. It could refuse every
+  file that isn't a page already.
+- **How is a very thin patch numbered?** Here the page shrinks the label to fit, even if it's then
+  too small to read. It could go outside the patch, with a pointer.
 
 ## Rules that must always hold
 1. Every step is one straight seam, and that seam is the whole border between the two pieces.
@@ -35,5 +43,4 @@
   group comes with the seam that would cross the fewest of its patches if it ran on. Splitting those
   divides the group, but its parts may need more splits.
 - A terminal sketch isn't at true size, and leaves out a number that doesn't fit in its patch.
-- `--html` replaces an existing file, unless that file holds the drawing. `--width` defaults to 6,
-  and a section that's wider than the printer's paper isn't tiled over several sheets.
+- `--width` defaults to 6, and has at most three decimal places.
