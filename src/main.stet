@@ -46,6 +46,7 @@ fn run(options: Options) {
   // A page is only saved for a block that has an order, and after looking for the drawing there.
   claim before io.save(_, _) { search.find_plan returned _ }
   claim before io.save(saved, _) { holds_drawing(path: saved) returned false }
+  claim never uses files except [files.read, io.save]
 
   input = io.reader_or_stdin(options.file?.path()).read_all() catch e { stop(:bad_input, "{e}") }
   block = drawing.parse(input) catch e { stop(:bad_input, e.message) }
