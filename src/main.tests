@@ -83,6 +83,18 @@ test "a page never replaces the drawing, and isn't saved for a block with no ord
   })
 }
 
+fn refusal_of(path: Str) -> CommandResult {
+  stderr = "quilt: --html would overwrite \"{path}\", which isn't a saved pattern\n"
+  CommandResult { exit_code: 2, stderr }
+}
+
+test "a page never replaces another drawing" with scenarios {
+  with_tool(() => {
+    expect run_command("--html goose house") == refusal_of("goose")
+    expect run_command("goose") == CommandResult { stdout: goose_pattern }
+  })
+}
+
 test "a page replaces another file, even one of the drawing's size" with scenarios {
   with_tool(() => {
     write_file("page", "x".repeat(goose.size))
