@@ -42,11 +42,28 @@ fn holds_drawing(path: Path, input: [u8]) -> Bool {
     and io.read(path) == input
 }
 
+spec fn is_empty_or_page(contents: [u8]) -> Bool {
+  contents.is_empty()
+    or contents.starts_with(
+      "<!doctype html>\n<meta charset=\"utf-8\">\n<title>Foundation pattern</title>\n"
+    )
+}
+
 fn run(options: Options) {
   // A page is only saved for a block that has an order, and after looking for the drawing there.
   claim before io.save(_, _) { search.find_plan returned _ }
   claim before io.save(saved, _) { holds_drawing(path: saved) returned false }
   claim never uses files except [files.read, io.save]
+
+  // The one save comes after looking at what's there. If that's a regular file, what was read of it
+  // shows that it's empty or is a page.
+  claim io.save.calls.size <= 1
+  claim before io.save(saved, _) {
+    (any io.stat(path) returned found { path == saved and found?.kind != :file })
+      or every contents: List<u8> {
+        if io.holds(saved.display(), contents) { is_empty_or_page(contents) }
+      }
+  }
 
   input = io.reader_or_stdin(options.file?.path()).read_all() catch e { stop(:bad_input, "{e}") }
   block = drawing.parse(input) catch e { stop(:bad_input, e.message) }

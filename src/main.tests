@@ -1,5 +1,8 @@
 // These tests run the real main on a simulated machine.
-import server/scenarios { CommandResult, read_file, run_command, start_command, write_file }
+import file_details
+import server/scenarios {
+  CommandResult, read_file, read_file_bytes, run_command, start_command, write_file,
+}
 
 const goose: Str = embed "../examples/goose.txt"
 const house: Str = embed "../examples/house.txt"
@@ -95,11 +98,67 @@ test "a page never replaces another drawing" with scenarios {
   })
 }
 
-test "a page replaces another file, even one of the drawing's size" with scenarios {
+// Pages that were saved long ago begin like this, so it doesn't follow the program's own constant.
+const old_opening = "<!doctype html>\n<meta charset=\"utf-8\">\n<title>Foundation pattern</title>\n"
+
+fn expect_only_pages_replaced(contents: [u8]) {
   with_tool(() => {
-    write_file("page", "x".repeat(goose.size))
-    expect run_command("goose --html page").exit_code == 0
-    expect read_file("page") is some(page) and page.starts_with("<!doctype html>")
+    write_file("mine", contents)
+    result = run_command("goose --html mine")
+    if contents.is_empty() or contents.starts_with(old_opening) {
+      expect result == CommandResult { stdout: goose_pattern }
+      expect read_file("mine") is some(page) and page.contains("A1 goose")
+    } else {
+      expect result == refusal_of("mine")
+      expect read_file_bytes("mine") == contents
+    }
+  })
+}
+
+test "a page replaces just an empty file or a page" (kept: u8, rest: List<u8>) with scenarios {
+  expect_only_pages_replaced(concat([old_opening.first_bytes(kept), rest]))
+}
+
+test "a file that's nearly a page, or has the drawing's size, isn't replaced" with scenarios {
+  expect_only_pages_replaced(
+    each(
+      "",
+      old_opening,
+      old_opening.trim_end(),
+      "\n{old_opening}",
+      old_opening.replace("\n", "\r\n"),
+      old_opening.replace("</title>", "</title><p>My notes</p>"),
+      "<!doctype html>\n<meta charset=\"utf-8\">\n<title>My quilts</title>\n<p>Photographs of my quilts.</p>\n",
+      "x".repeat(goose.size),
+    )
+  )
+}
+
+test "a file that can't be read isn't replaced" with scenarios {
+  contents = each("", goose, old_opening)
+  with_tool(() => {
+    write_file("mine", contents)
+    file_details.chmod("mine", 0o200)
+    expect run_command("goose --html mine") == refusal_of("mine")
+    file_details.chmod("mine", 0o600)
+    expect read_file("mine") == contents
+  })
+}
+
+test "a link doesn't get round the refusal" with scenarios {
+  with_tool(() => {
+    file_details.make_symlink("house", "link")
+    expect run_command("goose --html link") == refusal_of("link")
+    expect read_file("house") == house
+  })
+}
+
+test "a bad drawing, or one with no order, is reported before the refusal" with scenarios {
+  input = each("block 1 1", partial_seam)
+  with_tool(() => {
+    write_file("notes.txt", "Buy more blue.\n")
+    expect run_command("--html notes.txt", input) == run_command("", input)
+    expect read_file("notes.txt") == "Buy more blue.\n"
   })
 }
 
