@@ -1,20 +1,9 @@
 # Notes
 
 ## Open questions about the spec
-- **What shape is a block?** The spec doesn't say. Here it's a rectangle.
-- **May a corner fall between the lines of the graph paper?** Here it may not, so that all the
-  geometry is exact. A design that needs half squares is drawn at twice the size. So a
-  suggested split along a slanting line often needs the block to be redrawn larger. The message says
-  by how much, or that no size would do. It could suggest a line that fits the grid instead, where
-  there is one, though that may split more patches.
-- **Which patches are "troublesome"?** Here they're the groups that are left when every possible
-  straight line has been cut, and that no line divides.
 - **What should happen to a section that's larger than the paper?** Here it's one picture at its
   true size, with no warning, so a printer has to cut it off, break it or shrink it. The house at
   `--width 12` has two that are over 12 inches wide. They could be tiled over several sheets.
-- **May `--html` replace any file?** Here it replaces any but one that holds exactly the drawing
-  that was read. So `quilt --html a.txt b.txt` destroys the drawing in a.txt. It could refuse every
-  file that isn't a page already.
 - **How is a very thin patch numbered?** Here the page shrinks the label to fit, even if it's then
   too small to read. It could go outside the patch, with a pointer.
 
@@ -26,8 +15,11 @@
 5. I'm only told that there's no order when there really is none, and then I'm told which patches
    are the trouble.
 6. A block that can be sewn on one paper is never divided into sections.
+7. Saving a page never destroys a file of mine that isn't a saved pattern.
 
 ## Other rules
+- A block is a rectangle, and its corners are whole numbers. A design that needs half squares is
+  drawn at twice the size.
 - Sizes and coordinates go up to 1,000,000, which keeps the arithmetic exact.
 - Each patch has a different name. A name can't contain `:`, `#` or a control character.
 - A patch's corners may go round either way. Repeated points, and points in the middle of a side,
@@ -39,8 +31,16 @@
 - A patch that can only go on after sections are joined, such as a border, is a section by itself.
 - Sections are lettered A to Z, and then AA, AB and so on.
 - Points in a pattern are mirrored. Points in a message about the drawing are as they were drawn.
-- When there's no order, nothing goes to standard output and no page is saved. Each troublesome
-  group comes with the seam that would cross the fewest of its patches if it ran on. Splitting those
-  divides the group, but its parts may need more splits.
+- When there's no order, nothing goes to standard output and no page is saved. The troublesome
+  groups are those that are left when every possible straight line has been cut.
+- Each troublesome group comes with the seam that would cross the fewest of its patches if it ran
+  on, on the grid or not. Splitting those divides the group, but its parts may need more splits. If
+  that needs a corner off the grid, the message says how much to enlarge the drawing, or that no
+  size would do.
 - A terminal sketch isn't at true size, and leaves out a number that doesn't fit in its patch.
 - `--width` defaults to 6, and has at most three decimal places.
+- A saved pattern is a file that begins with a page's first three lines, up to the title, byte for
+  byte and with their line feeds. Whatever has been added to it since is replaced too.
+- `--html` refuses a file that it can't read, even an empty one. The file that holds the drawing has
+  a message of its own. A bad drawing, or one with no order, is reported before either.
+- A link counts as the file that it leads to. So does `/dev/stdout`, when output goes to a file.

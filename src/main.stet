@@ -3,6 +3,7 @@
 // Reads a drawing of a quilt block, and prints its foundation patterns and their sewing order.
 import cli
 import io
+import system
 import ./drawing
 import ./pattern { Pattern }
 import ./report
@@ -39,7 +40,17 @@ fn holds_drawing(path: Path, input: [u8]) -> Bool {
   io.stat(path) is some(stat)
     and stat.kind is :file
     and stat.size == input.size
-    and io.read(path) == input
+    and ((io.read(path) == input) catch _ { false })  // `may_replace` refuses what can't be read.
+}
+
+// Whatever isn't a regular file is left for `io.save` to create, write to or refuse.
+fn may_replace(path: Path) -> Bool {
+  if io.stat(path)?.kind != :file { return true }
+
+  opening = sheet.opening.text().bytes
+  var start = List.filled(opening.size, u8(0))
+  size = io.open(path).read_at(0, edit start) catch _ { return false }
+  size == 0 or start[..size] == opening
 }
 
 spec fn is_empty_or_page(contents: [u8]) -> Bool {
@@ -74,6 +85,11 @@ fn run(options: Options) {
     {
       if holds_drawing(html.path(), input) {
         stop(:bad_input, "--html would overwrite the drawing")
+      }
+
+      if not may_replace(html.path()) {
+        name = system.unquoted_line(html.path().display())
+        stop(:bad_input, "--html would overwrite \"{name}\", which isn't a saved pattern")
       }
 
       io.save(html.path(), page.text())

@@ -107,7 +107,9 @@ fn expect_only_pages_replaced(contents: [u8]) {
     result = run_command("goose --html mine")
     if contents.is_empty() or contents.starts_with(old_opening) {
       expect result == CommandResult { stdout: goose_pattern }
-      expect read_file("mine") is some(page) and page.contains("A1 goose")
+      expect read_file("mine") is some(page)
+        and page.starts_with(old_opening)
+        and page.contains("A1 goose")
     } else {
       expect result == refusal_of("mine")
       expect read_file_bytes("mine") == contents
@@ -142,6 +144,13 @@ test "a file that can't be read isn't replaced" with scenarios {
     expect run_command("goose --html mine") == refusal_of("mine")
     file_details.chmod("mine", 0o600)
     expect read_file("mine") == contents
+  })
+}
+
+test "the refusal escapes color codes in the file's name" with scenarios {
+  with_tool(() => {
+    write_file("\u{1b}mine", "Buy more blue.")
+    expect run_command("goose --html \u{1b}mine") == refusal_of(`\x1bmine`)
   })
 }
 

@@ -7,6 +7,14 @@ import ./report
 
 pub type Inches = Decimal(3) where it > 0, "has to be more than 0"
 
+// Every page begins with these lines, and that's how one is recognized, however old it is.
+pub const opening: Html = """
+  <!doctype html>
+  <meta charset="utf-8">
+  <title>Foundation pattern</title>
+
+  """
+
 // Pictures are measured in hundredths of an inch.
 const inch = 100.0
 const seam_allowance = 25.0
@@ -25,10 +33,7 @@ pub fn page(pattern: Pattern, finished_width: Inches) -> Html {
   sections = pattern.sections.map(section => section_part(section, scale))
   joining = joining_part(pattern)
   """
-    <!doctype html>
-    <meta charset="utf-8">
-    <title>Foundation pattern</title>
-    <style>
+    {opening}<style>
     body \{ font: 11pt sans-serif }
     section \{ break-inside: avoid }
     svg \{ display: block }

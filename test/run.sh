@@ -30,6 +30,13 @@ expect_text err '"ell", "inset"'
 expect_exit 2 "$PROGRAM" missing
 expect_text err 'no such file or folder'
 
+# A device is written to, and a folder or a named pipe is an error, without being read first.
+expect_exit 0 "$PROGRAM" strips --html /dev/null
+mkdir folder
+expect_exit 3 "$PROGRAM" strips --html folder
+mkfifo pipe
+expect_exit 3 "$PROGRAM" strips --html pipe
+
 if [ -w /dev/full ]; then
   expect_exit 3 sh -c '"$0" strips > /dev/full' "$PROGRAM"
   expect_text err 'the output is incomplete'
