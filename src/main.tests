@@ -178,3 +178,18 @@ test "a bad width exits with 2, and a page that can't be saved with 3" with scen
     expect run_command("goose --html missing/page").exit_code == 3
   })
 }
+
+test "the house at 12 inches is saved, with a warning for three of its sections" with scenarios {
+  stderr = """
+    quilt: section A is 12.56 by 2.56 inches, too large for Letter or A4 paper
+    quilt: section B is 12.56 by 4.56 inches, too large for Letter or A4 paper
+    quilt: section C is 7.56 by 6.56 inches, too large for Letter or A4 paper
+
+    """
+  with_tool(() => {
+    expect run_command("goose --html page") == CommandResult { stdout: goose_pattern }
+    expect run_command("house --html page --width 12")
+      == CommandResult { stdout: house_pattern, stderr }
+    expect read_file("page") is some(page) and page.contains("A1 chimney")
+  })
+}
