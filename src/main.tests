@@ -3,6 +3,9 @@ import file_details
 import server/scenarios {
   CommandResult, read_file, read_file_bytes, run_command, start_command, write_file,
 }
+import ./block { Block, Length }
+import ./printout { Printout }
+import ./samples { slashed_block }
 
 const goose: Str = embed "../examples/goose.txt"
 const house: Str = embed "../examples/house.txt"
@@ -191,5 +194,73 @@ test "the house at 12 inches is saved, with a warning for three of its sections"
     expect run_command("house --html page --width 12")
       == CommandResult { stdout: house_pattern, stderr }
     expect read_file("page") is some(page) and page.contains("A1 chimney")
+  })
+}
+
+fn drawing_of(block: Block) -> Text {
+  lines = block.patches.map(
+    patch => "{patch.name}: {patch.outline.corners.map(corner => "{corner}").join(" ")}"
+  )
+  "block {block.width} {block.height}\n{lines.join("\n")}"
+}
+
+// A page gives a picture's size with four decimals.
+fn with_two_decimals(inches: F64) -> Text {
+  digits = inches.to_fixed(4).replace(".", "").to_int() else panic("it's a number")
+  hundredths = (digits + 50) / 100
+  "{hundredths / 100}.{(hundredths % 100).zero_pad(2)}"
+}
+
+// Measures the saved page's sections against the paper, and returns how many are too large.
+fn count_checked_warnings(input: Str, finished_width: Inches) -> Int {
+  result = run_command("--html page --width {finished_width}", input)
+  printout = Printout.new(read_file("page") else panic("no page was saved"))
+
+  var stderr = ""
+  for index, picture in printout.pictures[2..] {
+    warnings = picture.caption[..picture.caption.size - 1]
+    if picture.width <= 7.25 and picture.height <= 10.0 {
+      expect warnings.is_empty()
+      continue
+    }
+
+    letter = printout.headings[index].trim_prefix("Section ")
+    size = "{with_two_decimals(picture.width)} by {with_two_decimals(picture.height)} inches"
+    expect warnings == ["This section is {size}, too large for Letter or A4 paper."]
+    stderr.add("quilt: section {letter} is {size}, too large for Letter or A4 paper\n")
+  }
+
+  without_page = run_command("", input)
+  expect without_page.stderr == ""
+  expect result == CommandResult { stdout: without_page.stdout, stderr }
+  stderr.count("\n")
+}
+
+type NearPaperWidth = Inches where it <= 20
+
+test "just the sections that don't fit the paper get a warning" (
+  width: Length,
+  height: Length,
+  seed: u64,
+  finished_width: NearPaperWidth,
+) with scenarios {
+  with_tool(() => {
+    _ = count_checked_warnings(drawing_of(slashed_block(width, height, seed)), finished_width)
+  })
+}
+
+test "a picture of just 7.25 by 10 inches fits, and one that's any larger doesn't" with scenarios {
+  with_tool(() => {
+    expect count_checked_warnings("block 669 944\na: 0,0 669,0 669,944 0,944", 6.69) == 0
+    expect count_checked_warnings("block 1 1\na: 0,0 1,0 1,1 0,1", each(6.691, 6.695)) == 1
+    expect count_checked_warnings("block 1 3\na: 0,0 1,0 1,3 0,3", 3.147) == 1
+  })
+}
+
+test "a page that isn't saved gets no warning" with scenarios {
+  with_tool(() => {
+    expect run_command("house --html goose --width 12") == refusal_of("goose")
+    expect run_command("house --html missing/page --width 12")
+      == run_command("goose --html missing/page")
   })
 }

@@ -9,8 +9,10 @@ pub data Shape { corners: List<Place>, fill: Text, line_color: Text, line_width:
 // The place is the middle of the text's baseline.
 pub data Label { text: Text, place: Place, size: F64 }
 
-// The shapes are in the order they're painted.
+// The shapes are in the order they're painted. The caption has the paragraphs above the picture, as
+// far back as a section's heading or another picture.
 pub data Picture {
+  caption: List<Text>,
   width: F64,
   height: F64,
   has_round_joins: Bool,
@@ -21,7 +23,6 @@ pub data Picture {
 pub data Printout {
   pictures: List<Picture> = [],
   headings: List<Text> = [],
-  paragraphs: List<Text> = [],
   steps: List<Text> = [],
 }
 
@@ -32,16 +33,20 @@ pub fn tolerance_at(length: F64) -> F64 { 0.0002 + 1.0e-14 * length }
 pub fn is_near(first: F64, second: F64) -> Bool { (first - second).abs() <= tolerance_at(first) }
 
 pub fn Printout.new(page: Str) -> Printout {
-  var printout = Printout {}, units_per_inch = 1.0, is_centered = false
+  var printout = Printout {}, units_per_inch = 1.0, is_centered = false, caption = List<Text>()
   tokens = html.tokens(page)
   for index, token in tokens {
     :start(tag) = token else continue
     match tag.name[..] {
-      "h2" => printout.headings.push(text_at(tokens[index + 1..]))
-      "p" => printout.paragraphs.push(text_at(tokens[index + 1..]))
+      "h2" => {
+        printout.headings.push(text_at(tokens[index + 1..]))
+        caption.clear()
+      }
+      "p" => caption.push(text_at(tokens[index + 1..]))
       "li" => printout.steps.push(text_at(tokens[index + 1..]))
       "svg" => {
         picture = Picture {
+          caption: replace(edit caption, []),
           width: inches(tag, "width"),
           height: inches(tag, "height"),
           has_round_joins: tag.get("stroke-linejoin") == "round",

@@ -161,7 +161,7 @@ fn expect_true_page(block: Block, finished_width: Inches) {
     order =
       List.filled_by(labels.size, at => "{labels[at]} {block.patches[section.patches[at]].name}")
     expect printout.headings[index] == "Section {letter}"
-    expect printout.paragraphs[2 + index] == "Sew in this order: {order.join(", ")}."
+    expect printout.pictures[2 + index].caption.last() == "Sew in this order: {order.join(", ")}."
     all_labels.append(labels)
   }
 
