@@ -1,9 +1,6 @@
 # Notes
 
 ## Open questions about the spec
-- **What should happen to a section that's larger than the paper?** Here it's one picture at its
-  true size, with no warning, so a printer has to cut it off, break it or shrink it. The house at
-  `--width 12` has two that are over 12 inches wide. They could be tiled over several sheets.
 - **How is a very thin patch numbered?** Here the page shrinks the label to fit, even if it's then
   too small to read. It could go outside the patch, with a pointer.
 
@@ -44,3 +41,5 @@
 - `--html` refuses a file that it can't read, even an empty one. The file that holds the drawing has
   a message of its own. A bad drawing, or one with no order, is reported before either.
 - A link counts as the file that it leads to. So does `/dev/stdout`, when output goes to a file.
+- A picture is compared with the paper before its size is rounded, so one that's 7.251 inches wide is
+  too large, and its warning says 7.25. A page that isn't saved gets no warning.

@@ -92,10 +92,13 @@ fn run(options: Options) {
         stop(:bad_input, "--html would overwrite \"{name}\", which isn't a saved pattern")
       }
 
-      io.save(html.path(), page.text())
+      io.save(html.path(), page.html.text())
     } catch io.Error(e) {
       stop(:lost_output, "{e}")
     }
+
+    // These come before the pattern, so that a closed pipe can't lose them.
+    for warning in page.warnings { io.print_error("quilt: {warning}") }
   }
 
   io.with_stdout(print => print(report.text(pattern))) catch e {

@@ -22,33 +22,50 @@ const margin = 28.0
 const overview_size = 300.0
 const max_label_size = 16.0
 
+// This much of a sheet can be printed on, whether it's Letter or A4.
+const paper_width = 725.0
+const paper_height = 1000.0
+
 const tints: List<Text> = ["#f6d6d0", "#d3e5f5", "#dcecc9", "#f9ebbd", "#e2d7f0", "#cdebe4"]
 
 // Places the pattern's points in a picture. `origin` goes at the top left margin, and a negative
 // `across` flips the picture.
 data View { origin: Point, across: F64, down: F64 }
 
-pub fn page(pattern: Pattern, finished_width: Inches) -> Html {
+data Figure { width: F64, height: F64, shapes: List<Html> }
+
+// There's a warning for each section that's too large for the paper, in letter order.
+pub data Page { html: Html, warnings: List<Text> }
+
+pub fn page(pattern: Pattern, finished_width: Inches) -> Page {
   scale = F64(finished_width.units) / 1000.0 * inch / F64(pattern.width)
-  sections = pattern.sections.map(section => section_part(section, scale))
+  var sections = List<Html>(), warnings = List<Text>()
+  for section in pattern.sections {
+    figure = foundation(section, scale)
+    sections.push(section_part(section, figure))
+    if figure.oversize() is some(size) { warnings.push("section {section.letter} is {size}") }
+  }
+
   joining = joining_part(pattern)
-  """
+  html: Html = """
     {opening}<style>
     body \{ font: 11pt sans-serif }
     section \{ break-inside: avoid }
     svg \{ display: block }
+    .warning \{ font-weight: bold }
     </style>
     <h1>Foundation pattern</h1>
     <p>{report.summary(pattern)} It finishes {finished_width.text().without_trailing_zeros()} inches wide, and looks like this from the front.</p>
-    {overview(pattern)}
+    {overview(pattern).svg()}
     <p>The patterns are mirrored: put the fabric on the unprinted side, and sew on the lines.
     The gray band is a quarter-inch seam allowance. Print at 100%, and check that this bar is one inch long.</p>
     <svg xmlns="http://www.w3.org/2000/svg" width="1in" height="0.1in" viewBox="0 0 10 1"><rect width="10" height="1"/></svg>
     {sections}{joining}
     """
+  Page { html, warnings }
 }
 
-fn overview(pattern: Pattern) -> Html {
+fn overview(pattern: Pattern) -> Figure {
   scale = overview_size / F64(max(pattern.width, pattern.height))
   view = View { origin: Point { x: pattern.width, y: 0 }, across: -scale, down: scale }
   var shapes = List<Html>()
@@ -56,19 +73,28 @@ fn overview(pattern: Pattern) -> Html {
     for patch in section.patches { shapes.push(view.patch(patch, tints[index % tints.size])) }
   }
 
-  picture(F64(pattern.width) * scale, F64(pattern.height) * scale, shapes)
+  Figure.new(F64(pattern.width) * scale, F64(pattern.height) * scale, shapes)
 }
 
-fn section_part(section: PatternSection, scale: F64) -> Html {
+fn foundation(section: PatternSection, scale: F64) -> Figure {
   (low, high) = section.bounds()
   view = View { origin: low, across: scale, down: scale }
 
   // A thick line round each patch makes the allowance, once the patches cover its inner half.
   shapes = section.patches.map(patch => view.allowance(patch))
     + section.patches.map(patch => view.patch(patch, "white"))
-  foundation = picture(F64(high.x - low.x) * scale, F64(high.y - low.y) * scale, shapes)
+  Figure.new(F64(high.x - low.x) * scale, F64(high.y - low.y) * scale, shapes)
+}
+
+fn section_part(section: PatternSection, figure: Figure) -> Html {
+  warning: Html = if figure.oversize() is some(size) {
+    "<p class=\"warning\">This section is {size}.</p>\n"
+  } else {
+    ""
+  }
+
   order = section.patches.map(patch => "{patch.label} {patch.name}").join(", ")
-  "<section><h2>Section {section.letter}</h2>\n<p>Sew in this order: {order}.</p>\n{foundation}</section>\n"
+  "<section><h2>Section {section.letter}</h2>\n{warning}<p>Sew in this order: {order}.</p>\n{figure.svg()}</section>\n"
 }
 
 fn joining_part(pattern: Pattern) -> Html {
@@ -79,13 +105,23 @@ fn joining_part(pattern: Pattern) -> Html {
   "<section><h2>Joining order</h2><ol>\n{steps}</ol></section>\n"
 }
 
-fn picture(inner_width: F64, inner_height: F64, shapes: List<Html>) -> Html {
-  width = with_margins(inner_width)
-  height = with_margins(inner_height)
+fn Figure.new(inner_width: F64, inner_height: F64, take shapes: List<Html>) -> Figure {
+  Figure { width: with_margins(inner_width), height: with_margins(inner_height), shapes }
+}
+
+fn Figure.svg(self) -> Html {
   """
-    <svg xmlns="http://www.w3.org/2000/svg" width="{(width / inch).to_fixed(4)}in" height="{(height / inch).to_fixed(4)}in" viewBox="0 0 {width.to_fixed(2)} {height.to_fixed(2)}" stroke-linejoin="round" text-anchor="middle">
-    {shapes}</svg>
+    <svg xmlns="http://www.w3.org/2000/svg" width="{(@width / inch).to_fixed(4)}in" height="{(@height / inch).to_fixed(4)}in" viewBox="0 0 {@width.to_fixed(2)} {@height.to_fixed(2)}" stroke-linejoin="round" text-anchor="middle">
+    {@shapes}</svg>
     """
+}
+
+// Describes a figure that's too large for the paper, or returns none if it fits.
+fn Figure.oversize(self) -> Text? {
+  if @width <= paper_width and @height <= paper_height { return none }
+
+  size = [@width, @height].map(length => (length.round() / inch).to_fixed(2)).join(" by ")
+  "{size} inches, too large for Letter or A4 paper"
 }
 
 // A length is printed twice, in inches and in the view box. It's rounded here, just once, because a
