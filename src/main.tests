@@ -264,3 +264,11 @@ test "a page that isn't saved gets no warning" with scenarios {
       == run_command("goose --html missing/page")
   })
 }
+
+test "--width 1 is one inch" with scenarios {
+  with_tool(() => {
+    expect run_command("--html page --width 1", input: goose)
+      == CommandResult { stdout: goose_pattern }
+    expect read_file("page") is some(page) and page.contains("It finishes 1 inch wide")
+  })
+}
