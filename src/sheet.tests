@@ -191,3 +191,9 @@ test "any block's page measures true" (
 ) {
   expect_true_page(slashed_block(width, height, seed), finished_width)
 }
+
+test "a width of exactly 1 is an inch, and any other is inches" {
+  thousandths = each(1, 10, 100, 999, 1000, 1001, 1100, 2000, 10_000, 11_000, 21_000)
+  page = page_for(flag, Inches.units(thousandths))
+  expect page.contains(if thousandths == 1000 { "finishes 1 inch wide" } else { " inches wide" })
+}
