@@ -47,6 +47,7 @@ pub fn page(pattern: Pattern, finished_width: Inches) -> Page {
   }
 
   joining = joining_part(pattern)
+  unit = if finished_width == 1 { "inch" } else { "inches" }
   html: Html = """
     {opening}<style>
     body \{ font: 11pt sans-serif }
@@ -55,7 +56,7 @@ pub fn page(pattern: Pattern, finished_width: Inches) -> Page {
     .warning \{ font-weight: bold }
     </style>
     <h1>Foundation pattern</h1>
-    <p>{report.summary(pattern)} It finishes {finished_width.text().without_trailing_zeros()} inches wide, and looks like this from the front.</p>
+    <p>{report.summary(pattern)} It finishes {finished_width.text().without_trailing_zeros()} {unit} wide, and looks like this from the front.</p>
     {overview(pattern).svg()}
     <p>The patterns are mirrored: put the fabric on the unprinted side, and sew on the lines.
     The gray band is a quarter-inch seam allowance. Print at 100%, and check that this bar is one inch long.</p>
