@@ -10,8 +10,10 @@ import ./samples { slashed_block }
 const goose: Str = embed "../examples/goose.txt"
 const house: Str = embed "../examples/house.txt"
 const partial_seam: Str = embed "../examples/partial-seam.txt"
+const whiskers: Str = embed "../examples/whiskers.txt"
 const goose_pattern: Str = embed "../test/goose.out"
 const house_pattern: Str = embed "../test/house.out"
+const whiskers_pattern: Str = embed "../test/whiskers.out"
 
 fn with_tool(scene: fn()) {
   scenarios.run(main, autostart: false, files: [("goose", goose), ("house", house)], scene)
@@ -270,5 +272,16 @@ test "--width 1 is one inch" with scenarios {
     expect run_command("--html page --width 1", input: goose)
       == CommandResult { stdout: goose_pattern }
     expect read_file("page") is some(page) and page.contains("It finishes 1 inch wide")
+  })
+}
+
+test "the whiskers' labels are all 6 points or more" with scenarios {
+  with_tool(() => {
+    write_file("empty", "")
+    expect run_command("--html empty", input: whiskers)
+      == CommandResult { stdout: whiskers_pattern }
+    section = Printout.new(read_file("empty") else panic("it was saved")).pictures[2]
+    expect section.labels.filter(label => label.size * 72.0 >= 6.0).map(label => label.text)
+      == ["A1", "A2", "A3", "A4", "A5"]
   })
 }
