@@ -1,7 +1,7 @@
 // Reads a saved page back, and measures it as a ruler would measure the printed paper.
 import html
 
-// Inches from the top left of a picture.
+// Inches from a picture's origin.
 pub data Place { x: F64, y: F64 }
 
 pub data Shape { corners: List<Place>, fill: Text, line_color: Text, line_width: F64 }
@@ -9,15 +9,22 @@ pub data Shape { corners: List<Place>, fill: Text, line_color: Text, line_width:
 // The place is the middle of the text's baseline.
 pub data Label { text: Text, place: Place, size: F64 }
 
+pub data Line { from: Place, to: Place, width: F64, is_dotted: Bool }
+
+pub data Dot { center: Place, radius: F64 }
+
 // The shapes are in the order they're painted. The caption has the paragraphs above the picture, as
 // far back as a section's heading or another picture.
 pub data Picture {
   caption: List<Text>,
+  top_left: Place,
   width: F64,
   height: F64,
   has_round_joins: Bool,
   shapes: List<Shape> = [],
   labels: List<Label> = [],
+  lines: List<Line> = [],
+  dots: List<Dot> = [],
 }
 
 pub data Printout {
@@ -45,26 +52,33 @@ pub fn Printout.new(page: Str) -> Printout {
       "p" => caption.push(text_at(tokens[index + 1..]))
       "li" => printout.steps.push(text_at(tokens[index + 1..]))
       "svg" => {
+        (top_left, scale) = view_of(tag)
         picture = Picture {
           caption: replace(edit caption, []),
+          top_left,
           width: inches(tag, "width"),
           height: inches(tag, "height"),
           has_round_joins: tag.get("stroke-linejoin") == "round",
         }
 
-        units_per_inch = scale_of(tag, picture)
+        units_per_inch = scale
         is_centered = tag.get("text-anchor") == "middle"
         printout.pictures.push(picture)
       }
-      "polygon" | "rect" => printout.latest().shapes.push(shape_of(tag, units_per_inch))
+      "polygon" | "rect" => {
+        if not printout.latest().lines.is_empty() { panic("a shape is painted over a pointer") }
+        printout.latest().shapes.push(shape_of(tag, units_per_inch))
+      }
+      "line" => printout.latest().lines.push(line_of(tag, units_per_inch))
+      "circle" => printout.latest().dots.push(Dot {
+        center: place_of(tag, "cx", "cy", units_per_inch),
+        radius: number(tag, "r") / units_per_inch,
+      })
       "text" => {
         if not is_centered { panic("a label isn't centered on its place") }
         printout.latest().labels.push(Label {
           text: text_at(tokens[index + 1..]),
-          place: Place {
-            x: number(tag, "x") / units_per_inch,
-            y: number(tag, "y") / units_per_inch,
-          },
+          place: place_of(tag, "x", "y", units_per_inch),
           size: number(tag, "font-size") / units_per_inch,
         })
       }
@@ -77,15 +91,35 @@ pub fn Printout.new(page: Str) -> Printout {
 
 fn Printout.latest(self) -> edit Picture { @pictures[@pictures.size - 1] }
 
-fn scale_of(svg: html.Tag, picture: Picture) -> F64 {
+// Returns the picture's top left, and how many of its units make an inch.
+fn view_of(svg: html.Tag) -> (Place, F64) {
   [left, top, width, height] = attribute(svg, "viewbox").words().map(word => float(word))
     else panic("a view box has four numbers")
-  scale = width / picture.width
-  if left != 0.0 or top != 0.0 or not is_near(height / scale, picture.height) {
-    panic("the view box shifts or stretches its picture")
+  scale = width / inches(svg, "width")
+  if not is_near(height / scale, inches(svg, "height")) {
+    panic("the view box stretches its picture")
   }
 
-  scale
+  (Place { x: left / scale, y: top / scale }, scale)
+}
+
+fn place_of(tag: html.Tag, x: Str, y: Str, units_per_inch: F64) -> Place {
+  Place { x: number(tag, x) / units_per_inch, y: number(tag, y) / units_per_inch }
+}
+
+fn line_of(tag: html.Tag, units_per_inch: F64) -> Line {
+  dashes = (tag.get("stroke-dasharray") else "").words().map(word => float(word))
+  Line {
+    from: place_of(tag, "x1", "y1", units_per_inch),
+    to: place_of(tag, "x2", "y2", units_per_inch),
+    width: line_width(tag) / units_per_inch,
+    is_dotted: dashes is [dash, gap] and 0.0 < dash <= line_width(tag) < gap,
+  }
+}
+
+// The defaults here and for a shape's colors are SVG's.
+fn line_width(tag: html.Tag) -> F64 {
+  if tag.get("stroke") is none { 0.0 } else { float(tag.get("stroke-width") else "1") }
 }
 
 fn shape_of(tag: html.Tag, units_per_inch: F64) -> Shape {
@@ -100,13 +134,11 @@ fn shape_of(tag: html.Tag, units_per_inch: F64) -> Shape {
     })
   }
 
-  // These defaults are SVG's.
-  line_width = if tag.get("stroke") is none { 0.0 } else { float(tag.get("stroke-width") else "1") }
   Shape {
     corners: corners.map(((x, y)) => Place { x: x / units_per_inch, y: y / units_per_inch }),
     fill: tag.get("fill") else "black",
     line_color: tag.get("stroke") else "none",
-    line_width: line_width / units_per_inch,
+    line_width: line_width(tag) / units_per_inch,
   }
 }
 

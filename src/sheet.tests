@@ -119,9 +119,14 @@ fn expect_patches(picture: Picture, outlines: [List<Place>], labels: [Text]) {
   for index, shape in picture.shapes.last_items(outlines.size) {
     expect follows(shape, outlines[index])
     expect shape.fill != "none" and shape.line_color == "black" and is_near(shape.line_width, 0.01)
-    expect fits_in(picture.labels[index], outlines[index])
   }
+}
 
+// This holds for the front view, and for a section with no pointers. labels.tests has the others.
+fn expect_labels_inside(picture: Picture, outlines: [List<Place>]) {
+  for index, label in picture.labels { expect fits_in(label, outlines[index]) }
+
+  expect picture.top_left == Place { x: 0.0, y: 0.0 }
   corners = outlines.flat_map(outline => outline)
   expect corners.map(corner => corner.x).max() is some(right)
     and is_near(picture.width, right + blank_edge)
@@ -136,7 +141,9 @@ fn expect_allowances(picture: Picture, outlines: [List<Place>]) {
   for index, outline in outlines {
     band = picture.shapes[index]
     expect follows(band, outline) and is_near(band.line_width, 0.5)
-    for Place { x, y } in band.corners {
+    for corner in band.corners {
+      x = corner.x - picture.top_left.x
+      y = corner.y - picture.top_left.y
       expect x >= 0.25 and x + 0.25 <= picture.width + tolerance_at(x)
       expect y >= 0.25 and y + 0.25 <= picture.height + tolerance_at(y)
     }
@@ -155,13 +162,15 @@ fn expect_true_page(block: Block, finished_width: Inches) {
     letter = pattern.sections[index].letter
     labels = List.filled_by(section.patches.size, at => "{letter}{at + 1}")
     outlines = outlines_on_paper(block, section.patches, scale, is_mirrored: true)
-    expect_patches(printout.pictures[2 + index], outlines, labels)
-    expect_allowances(printout.pictures[2 + index], outlines)
+    picture = printout.pictures[2 + index]
+    expect_patches(picture, outlines, labels)
+    expect_allowances(picture, outlines)
+    if picture.lines.is_empty() { expect_labels_inside(picture, outlines) }
 
     order =
       List.filled_by(labels.size, at => "{labels[at]} {block.patches[section.patches[at]].name}")
     expect printout.headings[index] == "Section {letter}"
-    expect printout.pictures[2 + index].caption.last() == "Sew in this order: {order.join(", ")}."
+    expect picture.caption.last() == "Sew in this order: {order.join(", ")}."
     all_labels.append(labels)
   }
 
@@ -171,6 +180,7 @@ fn expect_true_page(block: Block, finished_width: Inches) {
   front = outlines_on_paper(block, all_ids, front_scale, is_mirrored: false)
   expect printout.pictures[0].shapes.size == block.patches.size
   expect_patches(printout.pictures[0], front, all_labels)
+  expect_labels_inside(printout.pictures[0], front)
 
   expect printout.steps == pattern.joins.map(join => "Sew {join.first} to {join.second}.")
 }
