@@ -1,8 +1,8 @@
 # Notes
 
 ## Open questions about the spec
-- **How is a very thin patch numbered?** Here the page shrinks the label to fit, even if it's then
-  too small to read. It could go outside the patch, with a pointer.
+- **Should there be a warning for a patch that's thinner than a sewing line?** Here there's none. Its
+  dot is centered in it, but is as wide as the line, so the eye can't tell which patch is meant.
 
 ## Rules that must always hold
 1. Every step is one straight seam, and that seam is the whole border between the two pieces.
@@ -13,6 +13,9 @@
    are the trouble.
 6. A block that can be sewn on one paper is never divided into sections.
 7. Saving a page never destroys a file of mine that isn't a saved pattern.
+8. On a section's picture, every patch has one label that I can read, and that leads me to that
+   patch alone.
+9. Patches and seam allowances stay at their true size.
 
 ## Other rules
 - A block is a rectangle, and its corners are whole numbers. A design that needs half squares is
@@ -43,3 +46,6 @@
 - A link counts as the file that it leads to. So does `/dev/stdout`, when output goes to a file.
 - A picture is compared with the paper before its size is rounded, so one that's 7.251 inches wide is
   too large, and its warning says 7.25. A page that isn't saved gets no warning.
+- A moved label is 7.2 points, and stands just outside the rectangle that holds its section. If there
+  are too many for that, they stand farther out. A picture that grows for them can become too large
+  for the paper.

@@ -2,7 +2,7 @@
 import ./block { Block, Length }
 import ./drawing
 import ./pattern { Pattern }
-import ./printout as paper { Picture, Printout, is_near, tolerance_at }
+import ./printout { Dot, Label, Line, Picture, Place, Printout, is_near, tolerance_at }
 import ./samples { slashed_block, with_strips }
 import ./search { find_plan }
 import ./sheet { Inches }
@@ -16,15 +16,15 @@ fn sections_of(block: Block, finished_width: Inches) -> List<Picture> {
   Printout.new(page.html.text()).pictures[2..]
 }
 
-fn outlines_in(picture: Picture) -> List<List<paper.Place>> {
+fn outlines_in(picture: Picture) -> List<List<Place>> {
   picture.shapes.filter(shape => shape.line_color == "black").map(shape => shape.corners)
 }
 
 // In the widest common font, a digit is 0.64 of its size wide, and a W is 0.99.
-fn box_of(label: paper.Label) -> List<paper.Place> {
+fn box_of(label: Label) -> List<Place> {
   reach = label.size * label.text.bytes.sum(byte => if byte.is_digit() { 0.32 } else { 0.495 })
   rise = 0.75 * label.size
-  [(-reach, -rise), (reach, -rise), (reach, 0.0), (-reach, 0.0)].map(((x, y)) => paper.Place {
+  [(-reach, -rise), (reach, -rise), (reach, 0.0), (-reach, 0.0)].map(((x, y)) => Place {
     x: label.place.x + x,
     y: label.place.y + y,
   })
@@ -32,7 +32,7 @@ fn box_of(label: paper.Label) -> List<paper.Place> {
 
 // Returns the distance between two convex shapes, which is negative if they overlap. A line has two
 // corners, and a spot has one. The widest gap runs along or across a line through two corners.
-fn gap_between(one: [paper.Place], other: [paper.Place]) -> F64 {
+fn gap_between(one: [Place], other: [Place]) -> F64 {
   corners = one + other
   var gaps: List<F64> = [gap_toward(1.0, 0.0, one, other)]
   for index, from in corners {
@@ -46,7 +46,7 @@ fn gap_between(one: [paper.Place], other: [paper.Place]) -> F64 {
   range_of(gaps).1
 }
 
-fn gap_toward(across: F64, down: F64, one: [paper.Place], other: [paper.Place]) -> F64 {
+fn gap_toward(across: F64, down: F64, one: [Place], other: [Place]) -> F64 {
   (low, high) = range_of(one.map(corner => corner.x * across + corner.y * down))
   (other_low, other_high) = range_of(other.map(corner => corner.x * across + corner.y * down))
   max(low - other_high, other_low - high) / across.hypot(down)
@@ -57,15 +57,15 @@ fn range_of(numbers: [F64]) -> (F64, F64) {
 }
 
 // The label that a patch would have if it were shrunk to fit.
-fn shrunk_label(text: Str, outline: [paper.Place]) -> paper.Label {
+fn shrunk_label(text: Str, outline: [Place]) -> Label {
   x = outline.sum(corner => corner.x) / F64(outline.size)
   y = outline.sum(corner => corner.y) / F64(outline.size)
-  size = min(depth_in(outline, paper.Place { x, y }) * 2.5 / F64(text.size), 0.16)
-  paper.Label { text, place: paper.Place { x, y: y + 0.35 * size }, size }
+  size = min(depth_in(outline, Place { x, y }) * 2.5 / F64(text.size), 0.16)
+  Label { text, place: Place { x, y: y + 0.35 * size }, size }
 }
 
 // This is negative outside the outline.
-fn depth_in(outline: [paper.Place], place: paper.Place) -> F64 { -gap_between([place], outline) }
+fn depth_in(outline: [Place], place: Place) -> F64 { -gap_between([place], outline) }
 
 fn expect_legible(picture: Picture) {
   outlines = outlines_in(picture)
@@ -103,7 +103,7 @@ fn expect_outside(picture: Picture, index: Int) {
   }
 }
 
-fn expect_pointer(picture: Picture, index: Int, pointer: paper.Line, dot: paper.Dot) {
+fn expect_pointer(picture: Picture, index: Int, pointer: Line, dot: Dot) {
   expect pointer.is_dotted and pointer.width >= 0.005
 
   // It starts beside its own label, and no pointer runs through that.

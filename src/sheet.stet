@@ -1,6 +1,9 @@
 // The pattern as a page to print at its true size, and to sew on.
+import arrays
 import markup
 import ./geometry { Point }
+import ./labels { PlacedLabel, Pointer, Target }
+import ./paper { Disc, Position, Rectangle }
 import ./pattern { Pattern, PatternPatch, PatternSection }
 import ./polygon { sides_of }
 import ./report
@@ -20,7 +23,6 @@ const inch = 100.0
 const seam_allowance = 25.0
 const margin = 28.0
 const overview_size = 300.0
-const max_label_size = 16.0
 
 // This much of a sheet can be printed on, whether it's Letter or A4.
 const paper_width = 725.0
@@ -32,7 +34,7 @@ const tints: List<Text> = ["#f6d6d0", "#d3e5f5", "#dcecc9", "#f9ebbd", "#e2d7f0"
 // `across` flips the picture.
 data View { origin: Point, across: F64, down: F64 }
 
-data Figure { width: F64, height: F64, shapes: List<Html> }
+data Figure { left: F64, top: F64, width: F64, height: F64, shapes: List<Html> }
 
 // There's a warning for each section that's too large for the paper, in letter order.
 pub data Page { html: Html, warnings: List<Text> }
@@ -71,20 +73,31 @@ fn overview(pattern: Pattern) -> Figure {
   view = View { origin: Point { x: pattern.width, y: 0 }, across: -scale, down: scale }
   var shapes = List<Html>()
   for index, section in pattern.sections {
-    for patch in section.patches { shapes.push(view.patch(patch, tints[index % tints.size])) }
+    for patch in section.patches {
+      shapes.push(view.patch(patch, tints[index % tints.size]))
+      shapes.push(label_part(view.target(patch).label_inside()))
+    }
   }
 
-  Figure.new(F64(pattern.width) * scale, F64(pattern.height) * scale, shapes)
+  Figure.new(with_margins(F64(pattern.width) * scale, F64(pattern.height) * scale), shapes)
 }
 
 fn foundation(section: PatternSection, scale: F64) -> Figure {
   (low, high) = section.bounds()
   view = View { origin: low, across: scale, down: scale }
+  var edges = with_margins(F64(high.x - low.x) * scale, F64(high.y - low.y) * scale)
+
+  targets = section.patches.map(patch => view.target(patch))
+  placed = labels.legible(targets, edges.padded(-margin, -margin))
+  for label in placed {
+    if label.pointer is not none { edges = edges.including(label.bounds()) }
+  }
 
   // A thick line round each patch makes the allowance, once the patches cover its inner half.
   shapes = section.patches.map(patch => view.allowance(patch))
     + section.patches.map(patch => view.patch(patch, "white"))
-  Figure.new(F64(high.x - low.x) * scale, F64(high.y - low.y) * scale, shapes)
+    + placed.map(label => label_part(label))
+  Figure.new(edges, shapes)
 }
 
 fn section_part(section: PatternSection, figure: Figure) -> Html {
@@ -106,13 +119,19 @@ fn joining_part(pattern: Pattern) -> Html {
   "<section><h2>Joining order</h2><ol>\n{steps}</ol></section>\n"
 }
 
-fn Figure.new(inner_width: F64, inner_height: F64, take shapes: List<Html>) -> Figure {
-  Figure { width: with_margins(inner_width), height: with_margins(inner_height), shapes }
+// A length is printed twice, in inches and in the view box. It's rounded here, just once, because a
+// browser would scale the whole picture if the two were rounded differently.
+fn Figure.new(edges: Rectangle, take shapes: List<Html>) -> Figure {
+  [left, top, width, height] = arrays.map(
+    [edges.left, edges.top, edges.width(), edges.height()],
+    length => (length * 100.0).round() / 100.0,
+  )
+  Figure { left, top, width, height, shapes }
 }
 
 fn Figure.svg(self) -> Html {
   """
-    <svg xmlns="http://www.w3.org/2000/svg" width="{(@width / inch).to_fixed(4)}in" height="{(@height / inch).to_fixed(4)}in" viewBox="0 0 {@width.to_fixed(2)} {@height.to_fixed(2)}" stroke-linejoin="round" text-anchor="middle">
+    <svg xmlns="http://www.w3.org/2000/svg" width="{(@width / inch).to_fixed(4)}in" height="{(@height / inch).to_fixed(4)}in" viewBox="{@left} {@top} {@width.to_fixed(2)} {@height.to_fixed(2)}" stroke-linejoin="round" text-anchor="middle">
     {@shapes}</svg>
     """
 }
@@ -125,9 +144,27 @@ fn Figure.oversize(self) -> Text? {
   "{size} inches, too large for Letter or A4 paper"
 }
 
-// A length is printed twice, in inches and in the view box. It's rounded here, just once, because a
-// browser would scale the whole picture if the two were rounded differently.
-fn with_margins(length: F64) -> F64 { ((length + 2.0 * margin) * 100.0).round() / 100.0 }
+fn with_margins(width: F64, height: F64) -> Rectangle {
+  Rectangle { left: 0.0, top: 0.0, right: width + 2.0 * margin, bottom: height + 2.0 * margin }
+}
+
+fn label_part(label: PlacedLabel) -> Html {
+  PlacedLabel { text, middle, size, .. } = label
+  baseline = middle.y + size * 0.35
+  pointer: Html = if label.pointer is some(line) { pointer_part(line) } else { "" }
+  "<text x=\"{middle.x.to_fixed(2)}\" y=\"{baseline.to_fixed(2)}\" font-size=\"{size.to_fixed(2)}\">{text}</text>\n{pointer}"
+}
+
+fn pointer_part(pointer: Pointer) -> Html {
+  Pointer { start, dot } = pointer
+  x = dot.center.x.to_fixed(2)
+  y = dot.center.y.to_fixed(2)
+  """
+    <line x1="{start.x.to_fixed(2)}" y1="{start.y.to_fixed(2)}" x2="{x}" y2="{y}" stroke="#c00" stroke-dasharray="1 2"/>
+    <circle cx="{x}" cy="{y}" r="{dot.radius.to_fixed(2)}" fill="#c00"/>
+
+    """
+}
 
 fn View.place(self, point: Point) -> (F64, F64) {
   (margin + F64(point.x - @origin.x) * @across, margin + F64(point.y - @origin.y) * @down)
@@ -145,29 +182,23 @@ fn View.allowance(self, patch: PatternPatch) -> Html {
 }
 
 fn View.patch(self, patch: PatternPatch, fill: Str) -> Html {
-  (x, y, room) = @middle(patch)
-  size = min(room * 2.5 / F64(patch.label.size), max_label_size)
-  """
-    <polygon points="{@points(patch)}" fill="{fill}" stroke="black"/>
-    <text x="{x.to_fixed(2)}" y="{(y + size * 0.35).to_fixed(2)}" font-size="{size.to_fixed(2)}">{patch.label}</text>
-
-    """
+  "<polygon points=\"{@points(patch)}\" fill=\"{fill}\" stroke=\"black\"/>\n"
 }
 
-// Returns the mean of the corners, which is inside the patch because every patch that can be sewn
-// is convex, and the distance from there to the nearest side.
-fn View.middle(self, patch: PatternPatch) -> (F64, F64, F64) {
+// The room for a label reaches from the mean of the corners to the nearest side. That's inside the
+// patch, because every patch that can be sewn is convex.
+fn View.target(self, patch: PatternPatch) -> Target {
   count = F64(patch.corners.size)
   x = patch.corners.sum(corner => @place(corner).0) / count
   y = patch.corners.sum(corner => @place(corner).1) / count
 
-  var room = F64.infinity()
+  var radius = F64.infinity()
   for side in sides_of(patch.corners) {
     (from_x, from_y) = @place(side.from)
     across = F64(side.to.x - side.from.x) * @across.sign()
     down = F64(side.to.y - side.from.y)
-    room = min(room, (across * (y - from_y) - down * (x - from_x)).abs() / across.hypot(down))
+    radius = min(radius, (across * (y - from_y) - down * (x - from_x)).abs() / across.hypot(down))
   }
 
-  (x, y, room)
+  Target { text: patch.label, room: Disc { center: Position { x, y }, radius } }
 }
