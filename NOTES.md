@@ -3,6 +3,10 @@
 ## Open questions about the spec
 - **Should there be a warning for a patch that's thinner than a sewing line?** Here there's none. Its
   dot is centered in it, but is as wide as the line, so the eye can't tell which patch is meant.
+- **May a pointer cross another, or touch another patch's label or dot?** The ticket doesn't say.
+  Here it may when no clearer place is found, as with 25 patches in a block that's an inch or two
+  wide. It still ends at its own dot. With hundreds of thin patches in one section, the pointers are
+  too close to follow, and the only cure is a larger `--width`.
 
 ## Rules that must always hold
 1. Every step is one straight seam, and that seam is the whole border between the two pieces.
@@ -49,3 +53,5 @@
 - A moved label is 7.2 points, and stands just outside the rectangle that holds its section. If there
   are too many for that, they stand farther out. A picture that grows for them can become too large
   for the paper.
+- A pointer is straight, and never runs through a moved label. Where it can, it also avoids other
+  labels and dots first, then other pointers, and then lying along a seam.

@@ -145,3 +145,71 @@ test "so it does in a section that's crowded with strips" {
   block = with_strips(slashed_block(1, 1, 0), 60, each(1, 2))
   for picture in sections_of(block, each(0.001, 0.5, 6)) { expect_legible(picture) }
 }
+
+fn expect_clear_pointers(picture: Picture) {
+  for index, line in picture.lines {
+    expect room_beside(picture, line) > 0.0
+
+    // Two pointers only cross if swapping their labels would take one close to a label or a dot.
+    for other in picture.lines[..index] {
+      swapped = [Line { ..line, from: other.from }, Line { ..other, from: line.from }]
+      expect gap_between([line.from, line.to], [other.from, other.to]) > 0.0
+        or swapped.any(pointer => room_beside(picture, pointer) < 0.02)
+    }
+
+    for outline in outlines_in(picture) {
+      for at, corner in outline {
+        expect length_hidden(line, [corner, outline[(at + 1) % outline.size]]) < 0.25
+      }
+    }
+  }
+}
+
+// Returns the distance to the nearest label or dot, apart from those at the pointer's own ends.
+fn room_beside(picture: Picture, pointer: Line) -> F64 {
+  Line { from, to, .. } = pointer
+  var room = F64.infinity()
+  for box in picture.labels.map(label => box_of(label)) {
+    if gap_between([from], box) > 0.03 { room = min(room, gap_between([from, to], box)) }
+  }
+
+  for dot in picture.dots {
+    if dot.center != to {
+      room = min(room, gap_between([from, to], [dot.center]) - dot.radius)
+    }
+  }
+
+  room
+}
+
+// Returns about how much of the pointer lies on the sewing line.
+fn length_hidden(pointer: Line, seam: [Place]) -> F64 {
+  Line { from, to, .. } = pointer
+  if gap_between([from, to], seam) > 0.005 { return 0.0 }
+
+  spots = List.filled_by(100, step => Place {
+    x: from.x + (to.x - from.x) * F64(step) / 100.0,
+    y: from.y + (to.y - from.y) * F64(step) / 100.0,
+  })
+
+  hidden = spots.count(spot => gap_between([spot], seam) <= 0.005)
+  (to.x - from.x).hypot(to.y - from.y) * F64(hidden) / 100.0
+}
+
+test "the examples' pointers are clear, however small they're printed" {
+  for picture in sections_of(drawing.parse(each(whiskers, house)), each(0.5, 1, 2, 6)) {
+    expect_legible(picture)
+    expect_clear_pointers(picture)
+  }
+}
+
+test "pointers are clear among slivers" {
+  for picture in sections_of(slashed_block(48, 48, u64(each(0..100))), each(2, 6)) {
+    expect_clear_pointers(picture)
+  }
+}
+
+test "pointers are clear among strips" {
+  block = with_strips(slashed_block(100, 100, 0), 16, u64(each(0..50)))
+  for picture in sections_of(block, each(3, 6)) { expect_clear_pointers(picture) }
+}

@@ -2,11 +2,54 @@
 
 pub data Position { x: F64, y: F64 }
 
+pub data Stroke { from: Position, to: Position }
+
 pub data Disc { center: Position, radius: F64 }
 
 pub data Rectangle { left: F64, top: F64, right: F64, bottom: F64 }
 
-pub fn Position.distance_to(self, other: Position) -> F64 { (other.x - @x).hypot(other.y - @y) }
+pub fn Position.distance_to(self, other: Position) -> F64 {
+  ((other.x - @x).powi(2) + (other.y - @y).powi(2)).sqrt()
+}
+
+pub fn Stroke.length(self) -> F64 { @from.distance_to(@to) }
+
+pub fn Stroke.distance_to(self, place: Position) -> F64 {
+  (across, down) = @step()
+  along =
+    ((place.x - @from.x) * across + (place.y - @from.y) * down) / (across * across + down * down)
+  share = along.clamp(0.0, 1.0)
+  place.distance_to(Position { x: @from.x + share * across, y: @from.y + share * down })
+}
+
+pub fn Stroke.crosses(self, other: Stroke) -> Bool {
+  @separates_ends_of(other) and other.separates_ends_of(self)
+}
+
+// Both of the stroke's ends are taken to be outside the rectangle.
+pub fn Stroke.runs_through(self, box: Rectangle) -> Bool {
+  [(box.top, box.bottom), (box.bottom, box.top)].any(((start, end)) => @crosses(Stroke {
+    from: Position { x: box.left, y: start },
+    to: Position { x: box.right, y: end },
+  }))
+}
+
+// That's within about six degrees.
+pub fn Stroke.is_nearly_parallel_to(self, other: Stroke) -> Bool {
+  @cross_product(other).abs() < 0.1 * @length() * other.length()
+}
+
+fn Stroke.separates_ends_of(self, other: Stroke) -> Bool {
+  @cross_product(Stroke { from: @from, to: other.from })
+      * @cross_product(Stroke { from: @from, to: other.to })
+    < 0.0
+}
+
+fn Stroke.cross_product(self, other: Stroke) -> F64 {
+  @step().0 * other.step().1 - @step().1 * other.step().0
+}
+
+fn Stroke.step(self) -> (F64, F64) { (@to.x - @from.x, @to.y - @from.y) }
 
 pub fn Rectangle.around(center: Position, width: F64, height: F64) -> Rectangle {
   Rectangle { left: center.x, top: center.y, right: center.x, bottom: center.y }.padded(
@@ -18,6 +61,11 @@ pub fn Rectangle.around(center: Position, width: F64, height: F64) -> Rectangle 
 pub fn Rectangle.width(self) -> F64 { @right - @left }
 
 pub fn Rectangle.height(self) -> F64 { @bottom - @top }
+
+// Returns the distance from a place inside the rectangle to its nearest side.
+pub fn Rectangle.depth_of(self, place: Position) -> F64 {
+  min(min(place.x - @left, @right - place.x), min(place.y - @top, @bottom - place.y))
+}
 
 pub fn Rectangle.padded(self, across: F64, down: F64) -> Rectangle {
   Rectangle {

@@ -3,7 +3,7 @@ import arrays
 import markup
 import ./geometry { Point }
 import ./labels { PlacedLabel, Pointer, Target }
-import ./paper { Disc, Position, Rectangle }
+import ./paper { Disc, Position, Rectangle, Stroke }
 import ./pattern { Pattern, PatternPatch, PatternSection }
 import ./polygon { sides_of }
 import ./report
@@ -166,14 +166,17 @@ fn pointer_part(pointer: Pointer) -> Html {
     """
 }
 
-fn View.place(self, point: Point) -> (F64, F64) {
-  (margin + F64(point.x - @origin.x) * @across, margin + F64(point.y - @origin.y) * @down)
+fn View.place(self, point: Point) -> Position {
+  Position {
+    x: margin + F64(point.x - @origin.x) * @across,
+    y: margin + F64(point.y - @origin.y) * @down,
+  }
 }
 
 fn View.points(self, patch: PatternPatch) -> Text {
   patch.corners
     .map(corner => @place(corner))
-    .map(((x, y)) => "{x.to_fixed(2)},{y.to_fixed(2)}")
+    .map(place => "{place.x.to_fixed(2)},{place.y.to_fixed(2)}")
     .join(" ")
 }
 
@@ -189,16 +192,17 @@ fn View.patch(self, patch: PatternPatch, fill: Str) -> Html {
 // patch, because every patch that can be sewn is convex.
 fn View.target(self, patch: PatternPatch) -> Target {
   count = F64(patch.corners.size)
-  x = patch.corners.sum(corner => @place(corner).0) / count
-  y = patch.corners.sum(corner => @place(corner).1) / count
+  x = patch.corners.sum(corner => @place(corner).x) / count
+  y = patch.corners.sum(corner => @place(corner).y) / count
 
-  var radius = F64.infinity()
+  var radius = F64.infinity(), sides = List<Stroke>()
   for side in sides_of(patch.corners) {
-    (from_x, from_y) = @place(side.from)
+    from = @place(side.from)
+    sides.push(Stroke { from, to: @place(side.to) })
     across = F64(side.to.x - side.from.x) * @across.sign()
     down = F64(side.to.y - side.from.y)
-    radius = min(radius, (across * (y - from_y) - down * (x - from_x)).abs() / across.hypot(down))
+    radius = min(radius, (across * (y - from.y) - down * (x - from.x)).abs() / across.hypot(down))
   }
 
-  Target { text: patch.label, room: Disc { center: Position { x, y }, radius } }
+  Target { text: patch.label, room: Disc { center: Position { x, y }, radius }, sides }
 }
