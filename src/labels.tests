@@ -141,7 +141,7 @@ test "every patch has one label that can be read, and that leads to it" (
   }
 }
 
-test "so it does in a section that's crowded with strips" {
+test "every label can be read in a section that's crowded with strips" {
   block = with_strips(slashed_block(1, 1, 0), 60, each(1, 2))
   for picture in sections_of(block, each(0.001, 0.5, 6)) { expect_legible(picture) }
 }
@@ -212,4 +212,11 @@ test "pointers are clear among slivers" {
 test "pointers are clear among strips" {
   block = with_strips(slashed_block(100, 100, 0), 16, u64(each(0..50)))
   for picture in sections_of(block, each(3, 6)) { expect_clear_pointers(picture) }
+}
+
+test "a label of just over 6 points stays, and one that would be printed as just under is moved" {
+  block = drawing.parse("block 300 400\na: 0,0 300,0 300,40 0,40\nb: 0,40 300,40 300,400 0,400")
+  expect sections_of(block, 1.001)[0].lines.size == 0
+  expect sections_of(block, 1)[0].lines.size == 1
+  expect_legible(sections_of(block, each(1, 1.001))[0])
 }

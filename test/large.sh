@@ -7,7 +7,7 @@ square='function box(left, top, right, bottom) {
 }'
 
 expect_summary() {
-  "$PROGRAM" "$1" --html page > out
+  "$PROGRAM" "$1" --html page > out 2> err || { cat err; exit 1; }
   [ "$(head -n 1 out)" = "$2" ] || { echo "$1: expected '$2', but got: $(head -n 1 out)"; exit 1; }
 }
 
@@ -25,6 +25,10 @@ awk "$square"' BEGIN {
 }' > logs
 { cat logs; echo 'center: 0,0 2,0 2,2 0,2'; } > cabin
 expect_summary cabin 'Block 2500 by 2500: 4,997 patches in 1 section.'
+
+# Every log is too thin for its label, and the picture outgrows the paper to hold them all.
+[ "$(grep -c '^<line' page)" -eq 4997 ]
+grep -q '^quilt: section A is .* too large' err
 
 # With a four-patch at its center, it's the deepest nest of joins.
 awk "$square"' BEGIN {
