@@ -1,5 +1,4 @@
 // The pattern as a page to print at its true size, and to sew on.
-import arrays
 import markup
 import ./geometry { Point }
 import ./labels { PlacedLabel, Pointer, Target }
@@ -119,15 +118,19 @@ fn joining_part(pattern: Pattern) -> Html {
   "<section><h2>Joining order</h2><ol>\n{steps}</ol></section>\n"
 }
 
+fn Figure.new(edges: Rectangle, take shapes: List<Html>) -> Figure {
+  Figure {
+    left: rounded(edges.left),
+    top: rounded(edges.top),
+    width: rounded(edges.width()),
+    height: rounded(edges.height()),
+    shapes,
+  }
+}
+
 // A length is printed twice, in inches and in the view box. It's rounded here, just once, because a
 // browser would scale the whole picture if the two were rounded differently.
-fn Figure.new(edges: Rectangle, take shapes: List<Html>) -> Figure {
-  [left, top, width, height] = arrays.map(
-    [edges.left, edges.top, edges.width(), edges.height()],
-    length => (length * 100.0).round() / 100.0,
-  )
-  Figure { left, top, width, height, shapes }
-}
+fn rounded(length: F64) -> F64 { (length * 100.0).round() / 100.0 }
 
 fn Figure.svg(self) -> Html {
   """
