@@ -70,7 +70,7 @@ pub fn legible(targets: [Target], bounds: Rectangle) -> List<PlacedLabel> {
   widest = thin.map(index => text_width(labels[index].text, moved_size)).max() else return labels
 
   var layout = Layout { targets, frame: Frame.new(bounds, widest + gap, thin.size) }
-  reach = looks_per_round.ceil_div(thin.size * targets.size)
+  reach = looks_per_round / (thin.size * targets.size)
   for index in thin { layout.choose_slot(index, reach) }
 
   for _ in 0..min(max_rounds * reach / thin.size, max_rounds) { layout.tidy(thin, reach) }
@@ -78,13 +78,14 @@ pub fn legible(targets: [Target], bounds: Rectangle) -> List<PlacedLabel> {
   labels
 }
 
-// Gives the label the nearest of the free slots whose pointers would have the fewest clashes.
+// Gives the label the nearest of the free slots whose pointers would have the fewest clashes. With
+// a reach of 0, none is judged, and it gets the nearest of all.
 fn Layout.choose_slot(edit self, index: Int, reach: Int) {
   if @slots.swap_remove(index) is some(held) { _ = @frame.taken.swap_remove(held) }
 
   var tried = List<(Slot, Clashes)>()
-  for slot in @frame.free_slots_near(@targets[index].room.center, reach) {
-    clashes = @clashes(slot, index)
+  for slot in @frame.free_slots_near(@targets[index].room.center, max(reach, 1)) {
+    clashes = if reach == 0 { no_clashes } else { @clashes(slot, index) }
     tried.push((slot, clashes))
     if clashes == no_clashes { break }
   }
