@@ -1,12 +1,9 @@
 # Notes
 
 ## Open questions about the spec
-- **Should there be a warning for a patch that's thinner than a sewing line?** Here there's none. Its
-  dot is centered in it, but is as wide as the line, so the eye can't tell which patch is meant.
-- **May a pointer cross another, or touch another patch's label or dot?** The ticket doesn't say.
-  Here it may when no clearer place is found, as with 25 patches in a block that's an inch or two
-  wide. It still ends at its own dot. With hundreds of thin patches in one section, the pointers are
-  too close to follow, and the only cure is a larger `--width`.
+- **May an overlap show a third cross?** The ticket asks for two. But a last row or column can be
+  barely more than its overlap, as with a 9-inch square on Letter, and then its own two crosses both
+  lie on the sheets before it. Here those sheets show both, so that no cross lacks a partner.
 
 ## Rules that must always hold
 1. Every step is one straight seam, and that seam is the whole border between the two pieces.
@@ -20,6 +17,11 @@
 8. On a section's picture, every patch has one label that I can read, and that leads me to that
    patch alone.
 9. Patches and seam allowances stay at their true size.
+10. Every picture on a saved page fits the paper that I chose.
+11. Taped together by their crosses, a section's sheets make its whole picture at true size, with
+    every patch, allowance and label.
+12. Turned or divided, a pattern is still the mirror image of what I drew.
+13. The paper never changes the sections or the sewing order.
 
 ## Other rules
 - A block is a rectangle, and its corners are whole numbers. A design that needs half squares is
@@ -48,10 +50,22 @@
 - `--html` refuses a file that it can't read, even an empty one. The file that holds the drawing has
   a message of its own. A bad drawing, or one with no order, is reported before either.
 - A link counts as the file that it leads to. So does `/dev/stdout`, when output goes to a file.
-- A picture is compared with the paper before its size is rounded, so one that's 7.251 inches wide is
-  too large, and its warning says 7.25. A page that isn't saved gets no warning.
+- A picture is compared with the paper to a ten-thousandth of an inch, with its margins and moved
+  labels. So one that's 7.251 inches wide doesn't fit upright on Letter.
+- A divided picture has the fewest columns and rows that cover it, from its top left as printed. A
+  sheet shows the printable area less half an inch for its caption, and the last ones end at the
+  picture's edge.
+- A sheet is left out if it shows no part of a patch, allowance, label or pointer. It's printed even
+  if all that it shows is in an overlap. A label counts as wide as it would be in a wide font.
+- A divided picture is turned only if that prints fewer sheets. If either way round has a grid of at
+  most 100, both are tried, so the grid that's chosen may have more.
+- Too many sheets is reported for the first such section, after a bad drawing or no order, and before
+  a refusal to overwrite.
+- There's a cross at each end of an overlap, so four sheets that meet share one. It steps aside for
+  labels, and a little for seams and pointers. If labels leave it no room, it's printed beneath them.
+- A divided section's heading and sewing order are on the piece of paper before its first sheet.
 - A moved label is 7.2 points, and stands just outside the rectangle that holds its section. If there
-  are too many for that, they stand farther out. A picture that grows for them can become too large
-  for the paper.
+  are too many for that, they stand farther out. A picture that grows for them may then be turned
+  or divided.
 - A pointer is straight, and never runs through a moved label. Where it can, it also avoids other
   labels and dots first, then other pointers, and then lying along a seam.
