@@ -12,7 +12,7 @@ const house: Str = embed "../examples/house.txt"
 const six_points = 6.0 / 72.0
 
 fn sections_of(block: Block, finished_width: Inches) -> List<Picture> {
-  page = sheet.page(Pattern.new(block, find_plan(block)), finished_width)
+  page = sheet.page(Pattern.new(block, find_plan(block)), finished_width, :letter)
   Printout.new(page.html.text()).pictures[2..]
 }
 

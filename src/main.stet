@@ -1,4 +1,4 @@
-// quilt [FILE] [--html PAGE [--width INCHES]]
+// quilt [FILE] [--html PAGE [--width INCHES] [--paper NAME]]
 //
 // Reads a drawing of a quilt block, and prints its foundation patterns and their sewing order.
 import cli
@@ -9,6 +9,7 @@ import ./pattern { Pattern }
 import ./report
 import ./search
 import ./sheet { Inches }
+import ./tiling { Paper }
 import ./trouble
 
 // Finds an order for sewing a quilt block with one straight seam at a time. FILE, or standard
@@ -17,13 +18,17 @@ data Options {
   file: cli.File?,
   html: cli.File?,  // also save the patterns as a page to print at their true size
   width: Inches?,   // the block's finished width on that page (default 6)
-} where width is none or html is not none, "--width needs --html"
+  paper: Paper?,    // the paper to print that page on (default letter)
+}
+  where width is none or html is not none, "--width needs --html",
+    paper is none or html is not none, "--paper needs --html"
 
 Options is cli.Cli {
-  file as "FILE", html as "--html PAGE", width as "--width INCHES"
+  file as "FILE", html as "--html PAGE", width as "--width INCHES", paper as "--paper NAME"
 }
 
 const default_width: Inches = 6
+const default_paper = Paper.letter
 
 table Problem | exit_code: u8 {
   no_order    | 1
@@ -81,7 +86,7 @@ fn run(options: Options) {
   plan = search.find_plan(block) catch e { stop(:no_order, trouble.explain(block, e.tangles)) }
   pattern = Pattern.new(block, plan)
   if options.html is some(html) {
-    page = sheet.page(pattern, options.width else default_width)
+    page = sheet.page(pattern, options.width else default_width, options.paper else default_paper)
     {
       if holds_drawing(html.path(), input) {
         stop(:bad_input, "--html would overwrite the drawing")

@@ -186,9 +186,9 @@ test "a bad width exits with 2, and a page that can't be saved with 3" with scen
 
 test "the house at 12 inches is saved, with a warning for three of its sections" with scenarios {
   stderr = """
-    quilt: section A is 12.56 by 2.56 inches, too large for Letter or A4 paper
-    quilt: section B is 12.56 by 4.56 inches, too large for Letter or A4 paper
-    quilt: section C is 7.56 by 6.56 inches, too large for Letter or A4 paper
+    quilt: section A is 12.56 by 2.56 inches, too large for Letter paper
+    quilt: section B is 12.56 by 4.56 inches, too large for Letter paper
+    quilt: section C is 7.56 by 6.56 inches, too large for Letter paper
 
     """
   with_tool(() => {
@@ -228,8 +228,8 @@ fn count_checked_warnings(input: Str, finished_width: Inches) -> Int {
 
     letter = printout.headings[index].trim_prefix("Section ")
     size = "{with_two_decimals(picture.width)} by {with_two_decimals(picture.height)} inches"
-    expect warnings == ["This section is {size}, too large for Letter or A4 paper."]
-    stderr.add("quilt: section {letter} is {size}, too large for Letter or A4 paper\n")
+    expect warnings == ["This section is {size}, too large for Letter paper."]
+    stderr.add("quilt: section {letter} is {size}, too large for Letter paper\n")
   }
 
   without_page = run_command("", input)
@@ -283,5 +283,34 @@ test "the whiskers' labels are all 6 points or more" with scenarios {
     section = Printout.new(read_file("empty") else panic("it was saved")).pictures[2]
     expect section.labels.filter(label => label.size * 72.0 >= 6.0).map(label => label.text)
       == ["A1", "A2", "A3", "A4", "A5"]
+  })
+}
+
+test "the page says which paper to load, and asks the printer for it" with scenarios {
+  (option, title, size) = each(
+    ("", "Letter", "letter"),
+    ("--paper letter", "Letter", "letter"),
+    ("--paper a4", "A4", "A4"),
+    ("--paper legal", "Legal", "legal"),
+    ("--paper tabloid", "Tabloid", "11in 17in"),
+    ("--paper a3", "A3", "A3"),
+  )
+  with_tool(() => {
+    expect run_command("goose --html page {option}") == CommandResult { stdout: goose_pattern }
+    expect read_file("page") is some(page)
+      and page.contains("Load {title} paper.")
+      and page.contains("@page \{ size: {size} }")
+  })
+}
+
+test "an unknown paper, or --paper without --html, exits with 2" with scenarios {
+  with_tool(() => {
+    unknown = run_command("goose --html page --paper {each("a5", "Letter", "leg")}")
+    expect unknown.exit_code == 2 and unknown.stdout == "" and unknown.stderr.contains("tabloid")
+    expect read_file("page") is none
+
+    alone = run_command("goose --paper {each("a3", "letter")}")
+    expect alone.exit_code == 2 and alone.stdout == ""
+    expect alone.stderr.contains("--paper needs --html")
   })
 }

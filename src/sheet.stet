@@ -6,6 +6,7 @@ import ./paper { Disc, Position, Rectangle, Stroke }
 import ./pattern { Pattern, PatternPatch, PatternSection }
 import ./polygon { sides_of }
 import ./report
+import ./tiling { Paper }
 
 pub type Inches = Decimal(3) where it > 0, "has to be more than 0"
 
@@ -23,10 +24,6 @@ const seam_allowance = 25.0
 const margin = 28.0
 const overview_size = 300.0
 
-// This much of a sheet can be printed on, whether it's Letter or A4.
-const paper_width = 725.0
-const paper_height = 1000.0
-
 const tints: List<Text> = ["#f6d6d0", "#d3e5f5", "#dcecc9", "#f9ebbd", "#e2d7f0", "#cdebe4"]
 
 // Places the pattern's points in a picture. `origin` goes at the top left margin, and a negative
@@ -38,19 +35,22 @@ data Figure { left: F64, top: F64, width: F64, height: F64, shapes: List<Html> }
 // There's a warning for each section that's too large for the paper, in letter order.
 pub data Page { html: Html, warnings: List<Text> }
 
-pub fn page(pattern: Pattern, finished_width: Inches) -> Page {
+pub fn page(pattern: Pattern, finished_width: Inches, paper: Paper) -> Page {
   scale = F64(finished_width.units) / 1000.0 * inch / F64(pattern.width)
   var sections = List<Html>(), warnings = List<Text>()
   for section in pattern.sections {
     figure = foundation(section, scale)
-    sections.push(section_part(section, figure))
-    if figure.oversize() is some(size) { warnings.push("section {section.letter} is {size}") }
+    sections.push(section_part(section, figure, paper))
+    if figure.oversize(paper) is some(size) { warnings.push("section {section.letter} is {size}") }
   }
 
   joining = joining_part(pattern)
   unit = if finished_width == 1 { "inch" } else { "inches" }
   html: Html = """
-    {opening}<style>
+    {opening}{size_style(paper)}
+    <style>
+    @page \{ margin: 0.45in }
+    @media print \{ body \{ margin: 0 } }
     body \{ font: 11pt sans-serif }
     section \{ break-inside: avoid }
     svg \{ display: block }
@@ -60,11 +60,20 @@ pub fn page(pattern: Pattern, finished_width: Inches) -> Page {
     <p>{report.summary(pattern)} It finishes {finished_width.text().without_trailing_zeros()} {unit} wide, and looks like this from the front.</p>
     {overview(pattern).svg()}
     <p>The patterns are mirrored: put the fabric on the unprinted side, and sew on the lines.
-    The gray band is a quarter-inch seam allowance. Print at 100%, and check that this bar is one inch long.</p>
+    The gray band is a quarter-inch seam allowance. Load {paper.title} paper. Print at 100%, and check that this bar is one inch long.</p>
     <svg xmlns="http://www.w3.org/2000/svg" width="1in" height="0.1in" viewBox="0 0 10 1"><rect width="10" height="1"/></svg>
     {sections}{joining}
     """
   Page { html, warnings }
+}
+
+// With the page's margins, each of these leaves a little more than the paper's printable area.
+table size_style(paper: Paper) -> Html {
+  :letter  => "<style>@page \{ size: letter }</style>"
+  :a4      => "<style>@page \{ size: A4 }</style>"
+  :legal   => "<style>@page \{ size: legal }</style>"
+  :tabloid => "<style>@page \{ size: 11in 17in }</style>"
+  :a3      => "<style>@page \{ size: A3 }</style>"
 }
 
 fn overview(pattern: Pattern) -> Figure {
@@ -99,8 +108,8 @@ fn foundation(section: PatternSection, scale: F64) -> Figure {
   Figure.new(edges, shapes)
 }
 
-fn section_part(section: PatternSection, figure: Figure) -> Html {
-  warning: Html = if figure.oversize() is some(size) {
+fn section_part(section: PatternSection, figure: Figure, paper: Paper) -> Html {
+  warning: Html = if figure.oversize(paper) is some(size) {
     "<p class=\"warning\">This section is {size}.</p>\n"
   } else {
     ""
@@ -140,11 +149,11 @@ fn Figure.svg(self) -> Html {
 }
 
 // Describes a figure that's too large for the paper, or returns none if it fits.
-fn Figure.oversize(self) -> Text? {
-  if @width <= paper_width and @height <= paper_height { return none }
+fn Figure.oversize(self, paper: Paper) -> Text? {
+  if @width <= F64(paper.width) / 100.0 and @height <= F64(paper.height) / 100.0 { return none }
 
   size = [@width, @height].map(length => (length.round() / inch).to_fixed(2)).join(" by ")
-  "{size} inches, too large for Letter or A4 paper"
+  "{size} inches, too large for {paper.title} paper"
 }
 
 fn with_margins(width: F64, height: F64) -> Rectangle {

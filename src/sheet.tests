@@ -6,7 +6,7 @@ import ./search { find_plan }
 
 fn page_for(text: Str, finished_width: Inches) -> Text {
   block = drawing.parse(text)
-  page(Pattern.new(block, find_plan(block)), finished_width).html.into_text()
+  page(Pattern.new(block, find_plan(block)), finished_width, :letter).html.into_text()
 }
 
 const house: Str = embed "../examples/house.txt"
@@ -153,7 +153,7 @@ fn expect_allowances(picture: Picture, outlines: [List<Place>]) {
 fn expect_true_page(block: Block, finished_width: Inches) {
   plan = find_plan(block)
   pattern = Pattern.new(block, plan)
-  printout = Printout.new(page(pattern, finished_width).html.text())
+  printout = Printout.new(page(pattern, finished_width, :letter).html.text())
   expect printout.pictures.size == 2 + plan.sections.size
 
   scale = F64(finished_width.units) / 1000.0 / F64(block.width)

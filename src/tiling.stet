@@ -1,0 +1,10 @@
+// Fits a picture to the paper. Lengths are whole ten-thousandths of an inch, as a page prints them.
+
+// The width and height are those of the area that can be printed on.
+pub table Paper | title: Str | width: Int | height: Int {
+  letter        | "Letter"   | 72_500     | 100_000
+  a4            | "A4"       | 72_500     | 100_000
+  legal         | "Legal"    | 72_500     | 130_000
+  tabloid       | "Tabloid"  | 100_000    | 160_000
+  a3            | "A3"       | 105_000    | 155_000
+}
