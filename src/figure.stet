@@ -1,0 +1,146 @@
+// Draws the pictures on a page: the block's front view, and each section's foundation.
+import markup
+import ./geometry { Point }
+import ./labels { PlacedLabel, Pointer, Target }
+import ./paper { Disc, Position, Rectangle, Stroke }
+import ./pattern { Pattern, PatternPatch, PatternSection }
+import ./polygon { sides_of }
+import ./tiling { Paper }
+
+// Pictures are measured in hundredths of an inch.
+pub const inch = 100.0
+const seam_allowance = 25.0
+const margin = 28.0
+const overview_size = 300.0
+
+const tints: List<Text> = ["#f6d6d0", "#d3e5f5", "#dcecc9", "#f9ebbd", "#e2d7f0", "#cdebe4"]
+
+// Places the pattern's points in a picture. `origin` goes at the top left margin, and a negative
+// `across` flips the picture.
+data View { origin: Point, across: F64, down: F64 }
+
+pub type Figure { left: F64, top: F64, width: F64, height: F64, shapes: List<Html> }
+
+pub fn overview(pattern: Pattern) -> Figure {
+  scale = overview_size / F64(max(pattern.width, pattern.height))
+  view = View { origin: Point { x: pattern.width, y: 0 }, across: -scale, down: scale }
+  var shapes = List<Html>()
+  for index, section in pattern.sections {
+    for patch in section.patches {
+      shapes.push(view.patch(patch, tints[index % tints.size]))
+      shapes.push(label_part(view.target(patch).label_inside()))
+    }
+  }
+
+  Figure.new(with_margins(F64(pattern.width) * scale, F64(pattern.height) * scale), shapes)
+}
+
+pub fn foundation(section: PatternSection, scale: F64) -> Figure {
+  (low, high) = section.bounds()
+  view = View { origin: low, across: scale, down: scale }
+  var edges = with_margins(F64(high.x - low.x) * scale, F64(high.y - low.y) * scale)
+
+  targets = section.patches.map(patch => view.target(patch))
+  placed = labels.legible(targets, edges.padded(-margin, -margin))
+  for label in placed {
+    if label.pointer is not none { edges = edges.including(label.bounds()) }
+  }
+
+  // A thick line round each patch makes the allowance, once the patches cover its inner half.
+  shapes = section.patches.map(patch => view.allowance(patch))
+    + section.patches.map(patch => view.patch(patch, "white"))
+    + placed.map(label => label_part(label))
+  Figure.new(edges, shapes)
+}
+
+fn Figure.new(edges: Rectangle, take shapes: List<Html>) -> Figure {
+  Figure {
+    left: rounded(edges.left),
+    top: rounded(edges.top),
+    width: rounded(edges.width()),
+    height: rounded(edges.height()),
+    shapes,
+  }
+}
+
+// A length is printed twice, in inches and in the view box. It's rounded here, just once, because a
+// browser would scale the whole picture if the two were rounded differently.
+fn rounded(length: F64) -> F64 { (length * 100.0).round() / 100.0 }
+
+pub fn Figure.svg(self) -> Html {
+  """
+    <svg xmlns="http://www.w3.org/2000/svg" width="{(@width / inch).to_fixed(4)}in" height="{(@height / inch).to_fixed(4)}in" viewBox="{@left} {@top} {@width.to_fixed(2)} {@height.to_fixed(2)}" stroke-linejoin="round" text-anchor="middle">
+    {@shapes}</svg>
+    """
+}
+
+// Describes a figure that's too large for the paper, or returns none if it fits.
+pub fn Figure.oversize(self, paper: Paper) -> Text? {
+  if @width <= F64(paper.width) / 100.0 and @height <= F64(paper.height) / 100.0 { return none }
+
+  size = [@width, @height].map(length => (length.round() / inch).to_fixed(2)).join(" by ")
+  "{size} inches, too large for {paper.title} paper"
+}
+
+fn with_margins(width: F64, height: F64) -> Rectangle {
+  Rectangle { left: 0.0, top: 0.0, right: width + 2.0 * margin, bottom: height + 2.0 * margin }
+}
+
+fn label_part(label: PlacedLabel) -> Html {
+  PlacedLabel { text, middle, size, .. } = label
+  baseline = middle.y + size * 0.35
+  pointer: Html = if label.pointer is some(line) { pointer_part(line) } else { "" }
+  "<text x=\"{middle.x.to_fixed(2)}\" y=\"{baseline.to_fixed(2)}\" font-size=\"{size.to_fixed(2)}\">{text}</text>\n{pointer}"
+}
+
+fn pointer_part(pointer: Pointer) -> Html {
+  Pointer { start, dot } = pointer
+  x = dot.center.x.to_fixed(2)
+  y = dot.center.y.to_fixed(2)
+  """
+    <line x1="{start.x.to_fixed(2)}" y1="{start.y.to_fixed(2)}" x2="{x}" y2="{y}" stroke="#c00" stroke-dasharray="1 2"/>
+    <circle cx="{x}" cy="{y}" r="{dot.radius.to_fixed(2)}" fill="#c00"/>
+
+    """
+}
+
+fn View.place(self, point: Point) -> Position {
+  Position {
+    x: margin + F64(point.x - @origin.x) * @across,
+    y: margin + F64(point.y - @origin.y) * @down,
+  }
+}
+
+fn View.points(self, patch: PatternPatch) -> Text {
+  patch.corners
+    .map(corner => @place(corner))
+    .map(place => "{place.x.to_fixed(2)},{place.y.to_fixed(2)}")
+    .join(" ")
+}
+
+fn View.allowance(self, patch: PatternPatch) -> Html {
+  "<polygon points=\"{@points(patch)}\" fill=\"none\" stroke=\"#ccc\" stroke-width=\"{2.0 * seam_allowance}\"/>\n"
+}
+
+fn View.patch(self, patch: PatternPatch, fill: Str) -> Html {
+  "<polygon points=\"{@points(patch)}\" fill=\"{fill}\" stroke=\"black\"/>\n"
+}
+
+// The room for a label reaches from the mean of the corners to the nearest side. That's inside the
+// patch, because every patch that can be sewn is convex.
+fn View.target(self, patch: PatternPatch) -> Target {
+  count = F64(patch.corners.size)
+  x = patch.corners.sum(corner => @place(corner).x) / count
+  y = patch.corners.sum(corner => @place(corner).y) / count
+
+  var radius = F64.infinity(), sides = List<Stroke>()
+  for side in sides_of(patch.corners) {
+    from = @place(side.from)
+    sides.push(Stroke { from, to: @place(side.to) })
+    across = F64(side.to.x - side.from.x) * @across.sign()
+    down = F64(side.to.y - side.from.y)
+    radius = min(radius, (across * (y - from.y) - down * (x - from.x)).abs() / across.hypot(down))
+  }
+
+  Target { text: patch.label, room: Disc { center: Position { x, y }, radius }, sides }
+}
