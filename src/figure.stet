@@ -5,7 +5,7 @@ import ./labels { PlacedLabel, Pointer, Target }
 import ./paper { Disc, Position, Rectangle, Stroke }
 import ./pattern { Pattern, PatternPatch, PatternSection }
 import ./polygon { sides_of }
-import ./tiling { Paper }
+import ./tiling { Paper, Tiling }
 
 // Pictures are measured in hundredths of an inch.
 pub const inch = 100.0
@@ -67,6 +67,25 @@ fn Figure.new(edges: Rectangle, take shapes: List<Html>) -> Figure {
 // browser would scale the whole picture if the two were rounded differently.
 fn rounded(length: F64) -> F64 { (length * 100.0).round() / 100.0 }
 
+// A quarter turn clockwise takes the place x,y to -y,x.
+pub fn Figure.turned(self) -> Figure {
+  group: Html = "<g transform=\"rotate(90)\">\n{@shapes}</g>\n"
+  Figure {
+    left: rounded(-@top - @height),
+    top: @left,
+    width: @height,
+    height: @width,
+    shapes: [group],
+  }
+}
+
+pub fn Figure.tiling(self, paper: Paper) -> Tiling? {
+  tiling.arrange(try ten_thousandths(@width), try ten_thousandths(@height), paper)
+}
+
+// Returns none for a length of billions of miles.
+fn ten_thousandths(length: F64) -> Int? { (length * 100.0).round().to_int() }
+
 pub fn Figure.svg(self) -> Html {
   """
     <svg xmlns="http://www.w3.org/2000/svg" width="{(@width / inch).to_fixed(4)}in" height="{(@height / inch).to_fixed(4)}in" viewBox="{@left} {@top} {@width.to_fixed(2)} {@height.to_fixed(2)}" stroke-linejoin="round" text-anchor="middle">
@@ -76,7 +95,7 @@ pub fn Figure.svg(self) -> Html {
 
 // Describes a figure that's too large for the paper, or returns none if it fits.
 pub fn Figure.oversize(self, paper: Paper) -> Text? {
-  if @width <= F64(paper.width) / 100.0 and @height <= F64(paper.height) / 100.0 { return none }
+  if @tiling(paper) is not none { return none }
 
   size = [@width, @height].map(length => (length.round() / inch).to_fixed(2)).join(" by ")
   "{size} inches, too large for {paper.title} paper"

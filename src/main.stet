@@ -9,7 +9,7 @@ import ./pattern { Pattern }
 import ./report
 import ./search
 import ./sheet { Inches }
-import ./tiling { Paper }
+import ./tiling { Paper, Tiling }
 import ./trouble
 
 // Finds an order for sewing a quilt block with one straight seam at a time. FILE, or standard
@@ -85,6 +85,7 @@ fn run(options: Options) {
   block = drawing.parse(input) catch e { stop(:bad_input, e.message) }
   plan = search.find_plan(block) catch e { stop(:no_order, trouble.explain(block, e.tangles)) }
   pattern = Pattern.new(block, plan)
+  var tilings = List<Tiling>()
   if options.html is some(html) {
     page = sheet.page(pattern, options.width else default_width, options.paper else default_paper)
     {
@@ -104,9 +105,10 @@ fn run(options: Options) {
 
     // These come before the pattern, so that a closed pipe can't lose them.
     for warning in page.warnings { io.print_error("quilt: {warning}") }
+    tilings = page.tilings
   }
 
-  io.with_stdout(print => print(report.text(pattern))) catch e {
+  io.with_stdout(print => print(report.text(pattern, tilings))) catch e {
     stop(:lost_output, "the output is incomplete: {e}")
   }
 }

@@ -184,17 +184,19 @@ test "a bad width exits with 2, and a page that can't be saved with 3" with scen
   })
 }
 
-test "the house at 12 inches is saved, with a warning for three of its sections" with scenarios {
+test "the house at 12 inches is saved, with a warning for two of its sections" with scenarios {
   stderr = """
     quilt: section A is 12.56 by 2.56 inches, too large for Letter paper
     quilt: section B is 12.56 by 4.56 inches, too large for Letter paper
-    quilt: section C is 7.56 by 6.56 inches, too large for Letter paper
 
     """
   with_tool(() => {
     expect run_command("goose --html page") == CommandResult { stdout: goose_pattern }
-    expect run_command("house --html page --width 12")
-      == CommandResult { stdout: house_pattern, stderr }
+    expect run_command("house --html page --width 12") == CommandResult {
+      stdout: "{house_pattern}\nSheets to print\nA: 1 sheet\nB: 1 sheet\nC: 1 sheet, turned\nD: 1 sheet\n",
+      stderr,
+    }
+
     expect read_file("page") is some(page) and page.contains("A1 chimney")
   })
 }
@@ -218,15 +220,16 @@ fn count_checked_warnings(input: Str, finished_width: Inches) -> Int {
   result = run_command("--html page --width {finished_width}", input)
   printout = Printout.new(read_file("page") else panic("no page was saved"))
 
-  var stderr = ""
+  var stderr = "", list = "\nSheets to print\n"
   for index, picture in printout.pictures[2..] {
-    warnings = picture.caption[..picture.caption.size - 1]
+    letter = printout.headings[index].trim_prefix("Section ")
+    list.add(if picture.is_turned { "{letter}: 1 sheet, turned\n" } else { "{letter}: 1 sheet\n" })
+    warnings = picture.caption.filter(line => line.contains("too large"))
     if picture.width <= 7.25 and picture.height <= 10.0 {
       expect warnings.is_empty()
       continue
     }
 
-    letter = printout.headings[index].trim_prefix("Section ")
     size = "{with_two_decimals(picture.width)} by {with_two_decimals(picture.height)} inches"
     expect warnings == ["This section is {size}, too large for Letter paper."]
     stderr.add("quilt: section {letter} is {size}, too large for Letter paper\n")
@@ -234,7 +237,8 @@ fn count_checked_warnings(input: Str, finished_width: Inches) -> Int {
 
   without_page = run_command("", input)
   expect without_page.stderr == ""
-  expect result == CommandResult { stdout: without_page.stdout, stderr }
+  if not list.contains("turned") { list.clear() }
+  expect result == CommandResult { stdout: without_page.stdout + list, stderr }
   stderr.count("\n")
 }
 
@@ -313,4 +317,21 @@ test "an unknown paper, or --paper without --html, exits with 2" with scenarios 
     expect alone.exit_code == 2 and alone.stdout == ""
     expect alone.stderr.contains("--paper needs --html")
   })
+}
+
+// The list follows just what's printed with no page.
+fn expect_list(input: Str, options: Str, lines: [Str]) {
+  list = if lines.is_empty() { "" } else { "\nSheets to print\n{lines.join("\n")}\n" }
+  with_tool(() => {
+    expect run_command("--html page {options}", input)
+      == CommandResult { stdout: run_command("", input).stdout + list }
+  })
+}
+
+test "a section that only fits when it's turned is listed" with scenarios {
+  expect_list(goose, "--width 9.44", ["A: 1 sheet, turned"])
+}
+
+test "there's no list if every section fits upright" with scenarios {
+  expect_list(goose, "--width 9.44 --paper tabloid", [])
 }

@@ -14,13 +14,15 @@ pub data Line { from: Place, to: Place, width: F64, is_dotted: Bool }
 pub data Dot { center: Place, radius: F64 }
 
 // The shapes are in the order they're painted. The caption has the paragraphs above the picture, as
-// far back as a section's heading or another picture.
+// far back as a section's heading or another picture. The top left, width and height are as
+// printed, and what's drawn is as it was before any turn.
 pub data Picture {
   caption: List<Text>,
   top_left: Place,
   width: F64,
   height: F64,
   has_round_joins: Bool,
+  is_turned: Bool = false,
   shapes: List<Shape> = [],
   labels: List<Label> = [],
   lines: List<Line> = [],
@@ -43,6 +45,7 @@ pub fn Printout.new(page: Str) -> Printout {
   var printout = Printout {}, units_per_inch = 1.0, is_centered = false, caption = List<Text>()
   tokens = html.tokens(page)
   for index, token in tokens {
+    if token == :end("g") and tokens[index + 2] != :end("svg") { panic("a part isn't turned") }
     :start(tag) = token else continue
     match tag.name[..] {
       "h2" => {
@@ -64,6 +67,11 @@ pub fn Printout.new(page: Str) -> Printout {
         units_per_inch = scale
         is_centered = tag.get("text-anchor") == "middle"
         printout.pictures.push(picture)
+      }
+      "g" => {
+        if tag.get("transform") != "rotate(90)" { panic("that isn't a quarter turn") }
+        if not printout.latest().shapes.is_empty() { panic("a part isn't turned") }
+        printout.latest().is_turned = true
       }
       "polygon" | "rect" => {
         if not printout.latest().lines.is_empty() { panic("a shape is painted over a pointer") }
@@ -87,6 +95,12 @@ pub fn Printout.new(page: Str) -> Printout {
   }
 
   printout
+}
+
+// Returns how far from the picture's top left a place is printed. SVG's turn takes x,y to -y,x.
+pub fn Picture.on_paper(self, place: Place) -> Place {
+  (x, y) = if @is_turned { (-place.y, place.x) } else { (place.x, place.y) }
+  Place { x: x - @top_left.x, y: y - @top_left.y }
 }
 
 fn Printout.latest(self) -> edit Picture { @pictures[@pictures.size - 1] }

@@ -2,8 +2,10 @@
 import unicode
 import ./pattern { Pattern, PatternJoin, PatternPatch, PatternSection }
 import ./sketch
+import ./tiling { Tiling }
 
-pub fn text(pattern: Pattern) -> Text {
+// There's a tiling for each section if a page was saved, and otherwise there are none.
+pub fn text(pattern: Pattern, tilings: [Tiling]) -> Text {
   var parts: List<Text> = [
     "{summary(pattern)}\nThe patterns are mirrored. Points are squares across,down from the pattern's top left.\n",
   ]
@@ -11,6 +13,7 @@ pub fn text(pattern: Pattern) -> Text {
   extent = max(pattern.width, pattern.height)
   for section in pattern.sections { parts.push(section_text(section, extent)) }
   if not pattern.joins.is_empty() { parts.push(joins_text(pattern.joins)) }
+  if tilings.any(tiling => tiling.is_turned) { parts.push(sheets_text(pattern.sections, tilings)) }
   parts.join("\n")
 }
 
@@ -35,6 +38,17 @@ fn joins_text(joins: [PatternJoin]) -> Text {
   var lines = "Joining order\n"
   for index, join in joins {
     lines.add("{index + 1}. Sew {join.first} to {join.second}, from {join.seam}.\n")
+  }
+
+  lines
+}
+
+fn sheets_text(sections: [PatternSection], tilings: [Tiling]) -> Text {
+  var lines = "Sheets to print\n"
+  for index, tiling in tilings {
+    lines.add("{sections[index].letter}: 1 sheet")
+    if tiling.is_turned { lines.add(", turned") }
+    lines.add("\n")
   }
 
   lines

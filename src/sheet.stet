@@ -3,7 +3,7 @@ import markup
 import ./figure { Figure, foundation, inch, overview }
 import ./pattern { Pattern, PatternSection }
 import ./report
-import ./tiling { Paper }
+import ./tiling { Paper, Tiling }
 
 pub type Inches = Decimal(3) where it > 0, "has to be more than 0"
 
@@ -15,15 +15,18 @@ pub const opening: Html = """
 
   """
 
-// There's a warning for each section that's too large for the paper, in letter order.
-pub data Page { html: Html, warnings: List<Text> }
+// There's a warning for each section that's too large for the paper, in letter order. There's a
+// tiling for every section.
+pub data Page { html: Html, warnings: List<Text>, tilings: List<Tiling> }
 
 pub fn page(pattern: Pattern, finished_width: Inches, paper: Paper) -> Page {
   scale = F64(finished_width.units) / 1000.0 * inch / F64(pattern.width)
-  var sections = List<Html>(), warnings = List<Text>()
+  var sections = List<Html>(), warnings = List<Text>(), tilings = List<Tiling>()
   for section in pattern.sections {
     figure = foundation(section, scale)
-    sections.push(section_part(section, figure, paper))
+    tiling = figure.tiling(paper) else Tiling { is_turned: false }
+    sections.push(section_part(section, figure, tiling, paper))
+    tilings.push(tiling)
     if figure.oversize(paper) is some(size) { warnings.push("section {section.letter} is {size}") }
   }
 
@@ -47,7 +50,7 @@ pub fn page(pattern: Pattern, finished_width: Inches, paper: Paper) -> Page {
     <svg xmlns="http://www.w3.org/2000/svg" width="1in" height="0.1in" viewBox="0 0 10 1"><rect width="10" height="1"/></svg>
     {sections}{joining}
     """
-  Page { html, warnings }
+  Page { html, warnings, tilings }
 }
 
 // With the page's margins, each of these leaves a little more than the paper's printable area.
@@ -59,15 +62,18 @@ table size_style(paper: Paper) -> Html {
   :a3      => "<style>@page \{ size: A3 }</style>"
 }
 
-fn section_part(section: PatternSection, figure: Figure, paper: Paper) -> Html {
-  warning: Html = if figure.oversize(paper) is some(size) {
+fn section_part(section: PatternSection, figure: Figure, tiling: Tiling, paper: Paper) -> Html {
+  note: Html = if figure.oversize(paper) is some(size) {
     "<p class=\"warning\">This section is {size}.</p>\n"
+  } else if tiling.is_turned {
+    "<p>This section is turned a quarter turn clockwise.</p>\n"
   } else {
     ""
   }
 
+  picture = if tiling.is_turned { figure.turned().svg() } else { figure.svg() }
   order = section.patches.map(patch => "{patch.label} {patch.name}").join(", ")
-  "<section><h2>Section {section.letter}</h2>\n{warning}<p>Sew in this order: {order}.</p>\n{figure.svg()}</section>\n"
+  "<section><h2>Section {section.letter}</h2>\n{note}<p>Sew in this order: {order}.</p>\n{picture}</section>\n"
 }
 
 fn joining_part(pattern: Pattern) -> Html {

@@ -4,16 +4,16 @@ import ./printout { Label, Picture, Place, Printout, Shape, is_near, tolerance_a
 import ./samples { slashed_block }
 import ./search { find_plan }
 
-fn page_for(text: Str, finished_width: Inches) -> Text {
+fn page_for(text: Str, finished_width: Inches, paper: Paper = :letter) -> Text {
   block = drawing.parse(text)
-  page(Pattern.new(block, find_plan(block)), finished_width, :letter).html.into_text()
+  page(Pattern.new(block, find_plan(block)), finished_width, paper).html.into_text()
 }
 
 const house: Str = embed "../examples/house.txt"
 const flag = "block 4 2\n<red>: 0,0 1,0 0,2\nblue & white: 1,0 4,0 4,2 0,2"
 
 test "a pattern is mirrored, at its true size, with a quarter inch all round" {
-  section = page_for(flag, 8).cut_text("<h2>Section A").1 else panic("it has a section")
+  section = page_for(flag, 8, :tabloid).cut_text("<h2>Section A").1 else panic("it has a section")
   expect section.contains(`width="8.5600in" height="4.5600in" viewBox="0 0 856.00 456.00"`)
 
   red = `<polygon points="828.00,28.00 628.00,28.00 828.00,428.00"`
@@ -126,8 +126,8 @@ fn expect_patches(picture: Picture, outlines: [List<Place>], labels: [Text]) {
 fn expect_labels_inside(picture: Picture, outlines: [List<Place>]) {
   for index, label in picture.labels { expect fits_in(label, outlines[index]) }
 
-  expect picture.top_left == Place { x: 0.0, y: 0.0 }
-  corners = outlines.flat_map(outline => outline)
+  expect picture.is_turned or picture.top_left == Place { x: 0.0, y: 0.0 }
+  corners = outlines.flat_map(outline => outline.map(corner => picture.on_paper(corner)))
   expect corners.map(corner => corner.x).max() is some(right)
     and is_near(picture.width, right + blank_edge)
   expect corners.map(corner => corner.y).max() is some(bottom)
@@ -142,8 +142,7 @@ fn expect_allowances(picture: Picture, outlines: [List<Place>]) {
     band = picture.shapes[index]
     expect follows(band, outline) and is_near(band.line_width, 0.5)
     for corner in band.corners {
-      x = corner.x - picture.top_left.x
-      y = corner.y - picture.top_left.y
+      Place { x, y } = picture.on_paper(corner)
       expect x >= 0.25 and x + 0.25 <= picture.width + tolerance_at(x)
       expect y >= 0.25 and y + 0.25 <= picture.height + tolerance_at(y)
     }
@@ -206,4 +205,14 @@ test "a width of exactly 1 is an inch, and any other is inches" {
   thousandths = each(1, 10, 100, 999, 1000, 1001, 1100, 2000, 10_000, 11_000, 21_000)
   page = page_for(flag, Inches.units(thousandths))
   expect page.contains(if thousandths == 1000 { "finishes 1 inch wide" } else { " inches wide" })
+}
+
+test "a turned pattern is still mirrored, and has its top at the right" {
+  picture = Printout.new(page_for(flag, 8)).pictures[2]
+  expect picture.width == 4.56 and picture.height == 8.56
+  expect picture.caption[0] == "This section is turned a quarter turn clockwise."
+
+  red = picture.shapes[2].corners.map(corner => picture.on_paper(corner))
+  expect red.map(corner => "{corner.x.to_fixed(4)},{corner.y.to_fixed(4)}")
+    == ["4.2800,8.2800", "4.2800,6.2800", "0.2800,8.2800"]
 }
