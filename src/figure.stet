@@ -2,7 +2,7 @@
 import markup
 import ./geometry { Point }
 import ./labels { PlacedLabel, Pointer, Target }
-import ./paper { Disc, Position, Rectangle, Stroke }
+import ./paper { Disc, Outline, Position, Rectangle, Stroke }
 import ./pattern { Pattern, PatternPatch, PatternSection }
 import ./polygon { sides_of }
 import ./tiling { Paper, Tiling }
@@ -21,13 +21,16 @@ data View { origin: Point, across: F64, down: F64 }
 
 pub type Figure { left: F64, top: F64, width: F64, height: F64, shapes: List<Html> }
 
+// A section's picture, before it's drawn.
+pub type Foundation { edges: Rectangle, outlines: List<Outline>, labels: List<PlacedLabel> }
+
 pub fn overview(pattern: Pattern) -> Figure {
   scale = overview_size / F64(max(pattern.width, pattern.height))
   view = View { origin: Point { x: pattern.width, y: 0 }, across: -scale, down: scale }
   var shapes = List<Html>()
   for index, section in pattern.sections {
     for patch in section.patches {
-      shapes.push(view.patch(patch, tints[index % tints.size]))
+      shapes.push(patch_part(view.outline(patch), tints[index % tints.size]))
       shapes.push(label_part(view.target(patch).label_inside()))
     }
   }
@@ -35,7 +38,7 @@ pub fn overview(pattern: Pattern) -> Figure {
   Figure.new(with_margins(F64(pattern.width) * scale, F64(pattern.height) * scale), shapes)
 }
 
-pub fn foundation(section: PatternSection, scale: F64) -> Figure {
+pub fn Foundation.new(section: PatternSection, scale: F64) -> Foundation {
   (low, high) = section.bounds()
   view = View { origin: low, across: scale, down: scale }
   var edges = with_margins(F64(high.x - low.x) * scale, F64(high.y - low.y) * scale)
@@ -46,11 +49,15 @@ pub fn foundation(section: PatternSection, scale: F64) -> Figure {
     if label.pointer is not none { edges = edges.including(label.bounds()) }
   }
 
+  Foundation { edges, outlines: section.patches.map(patch => view.outline(patch)), labels: placed }
+}
+
+pub fn Foundation.figure(self) -> Figure {
   // A thick line round each patch makes the allowance, once the patches cover its inner half.
-  shapes = section.patches.map(patch => view.allowance(patch))
-    + section.patches.map(patch => view.patch(patch, "white"))
-    + placed.map(label => label_part(label))
-  Figure.new(edges, shapes)
+  shapes = @outlines.map(outline => allowance_part(outline))
+    + @outlines.map(outline => patch_part(outline, "white"))
+    + @labels.map(label => label_part(label))
+  Figure.new(@edges, shapes)
 }
 
 fn Figure.new(edges: Rectangle, take shapes: List<Html>) -> Figure {
@@ -105,6 +112,18 @@ fn with_margins(width: F64, height: F64) -> Rectangle {
   Rectangle { left: 0.0, top: 0.0, right: width + 2.0 * margin, bottom: height + 2.0 * margin }
 }
 
+fn points_of(outline: Outline) -> Text {
+  outline.sides.map(side => "{side.from.x.to_fixed(2)},{side.from.y.to_fixed(2)}").join(" ")
+}
+
+fn allowance_part(outline: Outline) -> Html {
+  "<polygon points=\"{points_of(outline)}\" fill=\"none\" stroke=\"#ccc\" stroke-width=\"{2.0 * seam_allowance}\"/>\n"
+}
+
+fn patch_part(outline: Outline, fill: Str) -> Html {
+  "<polygon points=\"{points_of(outline)}\" fill=\"{fill}\" stroke=\"black\"/>\n"
+}
+
 fn label_part(label: PlacedLabel) -> Html {
   PlacedLabel { text, middle, size, .. } = label
   baseline = middle.y + size * 0.35
@@ -130,19 +149,9 @@ fn View.place(self, point: Point) -> Position {
   }
 }
 
-fn View.points(self, patch: PatternPatch) -> Text {
-  patch.corners
-    .map(corner => @place(corner))
-    .map(place => "{place.x.to_fixed(2)},{place.y.to_fixed(2)}")
-    .join(" ")
-}
-
-fn View.allowance(self, patch: PatternPatch) -> Html {
-  "<polygon points=\"{@points(patch)}\" fill=\"none\" stroke=\"#ccc\" stroke-width=\"{2.0 * seam_allowance}\"/>\n"
-}
-
-fn View.patch(self, patch: PatternPatch, fill: Str) -> Html {
-  "<polygon points=\"{@points(patch)}\" fill=\"{fill}\" stroke=\"black\"/>\n"
+fn View.outline(self, patch: PatternPatch) -> Outline {
+  sides = sides_of(patch.corners)
+  Outline { sides: sides.map(side => Stroke { from: @place(side.from), to: @place(side.to) }) }
 }
 
 // The room for a label reaches from the mean of the corners to the nearest side. That's inside the
@@ -152,14 +161,17 @@ fn View.target(self, patch: PatternPatch) -> Target {
   x = patch.corners.sum(corner => @place(corner).x) / count
   y = patch.corners.sum(corner => @place(corner).y) / count
 
-  var radius = F64.infinity(), sides = List<Stroke>()
+  var radius = F64.infinity()
   for side in sides_of(patch.corners) {
     from = @place(side.from)
-    sides.push(Stroke { from, to: @place(side.to) })
     across = F64(side.to.x - side.from.x) * @across.sign()
     down = F64(side.to.y - side.from.y)
     radius = min(radius, (across * (y - from.y) - down * (x - from.x)).abs() / across.hypot(down))
   }
 
-  Target { text: patch.label, room: Disc { center: Position { x, y }, radius }, sides }
+  Target {
+    text: patch.label,
+    room: Disc { center: Position { x, y }, radius },
+    sides: @outline(patch).sides,
+  }
 }

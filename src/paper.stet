@@ -4,6 +4,9 @@ pub data Position { x: F64, y: F64 }
 
 pub data Stroke { from: Position, to: Position }
 
+// It's convex, and each side starts where the one before it ends.
+pub data Outline { sides: List<Stroke> }
+
 pub data Disc { center: Position, radius: F64 }
 
 pub data Rectangle { left: F64, top: F64, right: F64, bottom: F64 }

@@ -1,6 +1,6 @@
 // The pattern as a page to print at its true size, and to sew on.
 import markup
-import ./figure { Figure, foundation, inch, overview }
+import ./figure { Figure, Foundation, inch, overview }
 import ./pattern { Pattern, PatternSection }
 import ./report
 import ./tiling { Paper, Tiling }
@@ -23,7 +23,7 @@ pub fn page(pattern: Pattern, finished_width: Inches, paper: Paper) -> Page {
   scale = F64(finished_width.units) / 1000.0 * inch / F64(pattern.width)
   var sections = List<Html>(), warnings = List<Text>(), tilings = List<Tiling>()
   for section in pattern.sections {
-    figure = foundation(section, scale)
+    figure = Foundation.new(section, scale).figure()
     tiling = figure.tiling(paper) else Tiling { is_turned: false }
     sections.push(section_part(section, figure, tiling, paper))
     tilings.push(tiling)
