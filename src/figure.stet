@@ -5,7 +5,7 @@ import ./labels { PlacedLabel, Pointer, Target }
 import ./paper { Disc, Outline, Position, Rectangle, Stroke }
 import ./pattern { Pattern, PatternPatch, PatternSection }
 import ./polygon { sides_of }
-import ./tiling { Paper, Tiling }
+import ./tiling { Paper, Tiling, Window }
 
 // Pictures are measured in hundredths of an inch.
 pub const inch = 100.0
@@ -60,6 +60,52 @@ pub fn Foundation.figure(self) -> Figure {
   Figure.new(@edges, shapes)
 }
 
+pub fn Foundation.tiling(self, paper: Paper) -> Tiling? {
+  width = try ten_thousandths(@edges.width())
+  height = try ten_thousandths(@edges.height())
+  tiling.arrange(width, height, paper)
+}
+
+// Returns none for a length of billions of miles.
+fn ten_thousandths(length: F64) -> Int? { (length * 100.0).round().to_int() }
+
+// Returns a figure for each of the tiling's sheets.
+pub fn Foundation.sheet_figures(self, tiling: Tiling) -> List<Figure> {
+  tiling.sheets.map(sheet => {
+    figure = @cropped(sheet.window).figure()
+    if tiling.is_turned { figure.turned() } else { figure }
+  })
+}
+
+fn Foundation.cropped(self, window: Window) -> Foundation {
+  Foundation { ..self, edges: @area_of(window) }
+}
+
+// Finds a window in the upright picture. A turned picture's left edge is the upright one's bottom.
+fn Foundation.area_of(self, window: Window) -> Rectangle {
+  Window { is_turned, across, down } = window
+  left = rounded(@edges.left)
+  top = rounded(@edges.top)
+  if is_turned {
+    bottom = top + rounded(@edges.height())
+    Rectangle {
+      left: left + hundredths(down.start),
+      top: bottom - hundredths(across.end),
+      right: left + hundredths(down.end),
+      bottom: bottom - hundredths(across.start),
+    }
+  } else {
+    Rectangle {
+      left: left + hundredths(across.start),
+      top: top + hundredths(down.start),
+      right: left + hundredths(across.end),
+      bottom: top + hundredths(down.end),
+    }
+  }
+}
+
+fn hundredths(length: Int) -> F64 { F64(length) / 100.0 }
+
 fn Figure.new(edges: Rectangle, take shapes: List<Html>) -> Figure {
   Figure {
     left: rounded(edges.left),
@@ -75,7 +121,7 @@ fn Figure.new(edges: Rectangle, take shapes: List<Html>) -> Figure {
 fn rounded(length: F64) -> F64 { (length * 100.0).round() / 100.0 }
 
 // A quarter turn clockwise takes the place x,y to -y,x.
-pub fn Figure.turned(self) -> Figure {
+fn Figure.turned(self) -> Figure {
   group: Html = "<g transform=\"rotate(90)\">\n{@shapes}</g>\n"
   Figure {
     left: rounded(-@top - @height),
@@ -86,26 +132,11 @@ pub fn Figure.turned(self) -> Figure {
   }
 }
 
-pub fn Figure.tiling(self, paper: Paper) -> Tiling? {
-  tiling.arrange(try ten_thousandths(@width), try ten_thousandths(@height), paper)
-}
-
-// Returns none for a length of billions of miles.
-fn ten_thousandths(length: F64) -> Int? { (length * 100.0).round().to_int() }
-
 pub fn Figure.svg(self) -> Html {
   """
     <svg xmlns="http://www.w3.org/2000/svg" width="{(@width / inch).to_fixed(4)}in" height="{(@height / inch).to_fixed(4)}in" viewBox="{@left} {@top} {@width.to_fixed(2)} {@height.to_fixed(2)}" stroke-linejoin="round" text-anchor="middle">
     {@shapes}</svg>
     """
-}
-
-// Describes a figure that's too large for the paper, or returns none if it fits.
-pub fn Figure.oversize(self, paper: Paper) -> Text? {
-  if @tiling(paper) is not none { return none }
-
-  size = [@width, @height].map(length => (length.round() / inch).to_fixed(2)).join(" by ")
-  "{size} inches, too large for {paper.title} paper"
 }
 
 fn with_margins(width: F64, height: F64) -> Rectangle {

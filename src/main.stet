@@ -9,7 +9,7 @@ import ./pattern { Pattern }
 import ./report
 import ./search
 import ./sheet { Inches }
-import ./tiling { Paper, Tiling }
+import ./tiling { Paper, Tiling, max_sheets }
 import ./trouble
 
 // Finds an order for sewing a quilt block with one straight seam at a time. FILE, or standard
@@ -87,7 +87,11 @@ fn run(options: Options) {
   pattern = Pattern.new(block, plan)
   var tilings = List<Tiling>()
   if options.html is some(html) {
-    page = sheet.page(pattern, options.width else default_width, options.paper else default_paper)
+    width = options.width else default_width
+    page = sheet.page(pattern, width, options.paper else default_paper) catch e {
+      stop(:bad_input, "section {e.letter} would spread over more than {max_sheets} sheets")
+    }
+
     {
       if holds_drawing(html.path(), input) {
         stop(:bad_input, "--html would overwrite the drawing")
@@ -103,8 +107,6 @@ fn run(options: Options) {
       stop(:lost_output, "{e}")
     }
 
-    // These come before the pattern, so that a closed pipe can't lose them.
-    for warning in page.warnings { io.print_error("quilt: {warning}") }
     tilings = page.tilings
   }
 

@@ -3,9 +3,7 @@ import file_details
 import server/scenarios {
   CommandResult, read_file, read_file_bytes, run_command, start_command, write_file,
 }
-import ./block { Block, Length }
 import ./printout { Printout }
-import ./samples { slashed_block }
 
 const goose: Str = embed "../examples/goose.txt"
 const house: Str = embed "../examples/house.txt"
@@ -184,93 +182,6 @@ test "a bad width exits with 2, and a page that can't be saved with 3" with scen
   })
 }
 
-test "the house at 12 inches is saved, with a warning for two of its sections" with scenarios {
-  stderr = """
-    quilt: section A is 12.56 by 2.56 inches, too large for Letter paper
-    quilt: section B is 12.56 by 4.56 inches, too large for Letter paper
-
-    """
-  with_tool(() => {
-    expect run_command("goose --html page") == CommandResult { stdout: goose_pattern }
-    expect run_command("house --html page --width 12") == CommandResult {
-      stdout: "{house_pattern}\nSheets to print\nA: 1 sheet\nB: 1 sheet\nC: 1 sheet, turned\nD: 1 sheet\n",
-      stderr,
-    }
-
-    expect read_file("page") is some(page) and page.contains("A1 chimney")
-  })
-}
-
-fn drawing_of(block: Block) -> Text {
-  lines = block.patches.map(
-    patch => "{patch.name}: {patch.outline.corners.map(corner => "{corner}").join(" ")}"
-  )
-  "block {block.width} {block.height}\n{lines.join("\n")}"
-}
-
-// A page gives a picture's size with four decimals.
-fn with_two_decimals(inches: F64) -> Text {
-  digits = inches.to_fixed(4).replace(".", "").to_int() else panic("it's a number")
-  hundredths = (digits + 50) / 100
-  "{hundredths / 100}.{(hundredths % 100).zero_pad(2)}"
-}
-
-// Measures the saved page's sections against the paper, and returns how many are too large.
-fn count_checked_warnings(input: Str, finished_width: Inches) -> Int {
-  result = run_command("--html page --width {finished_width}", input)
-  printout = Printout.new(read_file("page") else panic("no page was saved"))
-
-  var stderr = "", list = "\nSheets to print\n"
-  for index, picture in printout.pictures[2..] {
-    letter = printout.headings[index].trim_prefix("Section ")
-    list.add(if picture.is_turned { "{letter}: 1 sheet, turned\n" } else { "{letter}: 1 sheet\n" })
-    warnings = picture.caption.filter(line => line.contains("too large"))
-    if picture.width <= 7.25 and picture.height <= 10.0 {
-      expect warnings.is_empty()
-      continue
-    }
-
-    size = "{with_two_decimals(picture.width)} by {with_two_decimals(picture.height)} inches"
-    expect warnings == ["This section is {size}, too large for Letter paper."]
-    stderr.add("quilt: section {letter} is {size}, too large for Letter paper\n")
-  }
-
-  without_page = run_command("", input)
-  expect without_page.stderr == ""
-  if not list.contains("turned") { list.clear() }
-  expect result == CommandResult { stdout: without_page.stdout + list, stderr }
-  stderr.count("\n")
-}
-
-type NearPaperWidth = Inches where it <= 20
-
-test "just the sections that don't fit the paper get a warning" (
-  width: Length,
-  height: Length,
-  seed: u64,
-  finished_width: NearPaperWidth,
-) with scenarios {
-  with_tool(() => {
-    _ = count_checked_warnings(drawing_of(slashed_block(width, height, seed)), finished_width)
-  })
-}
-
-test "a picture of just 7.25 by 10 inches fits, and one that's any larger doesn't" with scenarios {
-  with_tool(() => {
-    expect count_checked_warnings("block 669 944\na: 0,0 669,0 669,944 0,944", 6.69) == 0
-    expect count_checked_warnings("block 1 1\na: 0,0 1,0 1,1 0,1", each(6.691, 6.695)) == 1
-    expect count_checked_warnings("block 1 3\na: 0,0 1,0 1,3 0,3", 3.147) == 1
-  })
-}
-
-test "a page that isn't saved gets no warning" with scenarios {
-  with_tool(() => {
-    expect run_command("house --html goose --width 12") == refusal_of("goose")
-    expect run_command("house --html missing/page --width 12")
-      == run_command("goose --html missing/page")
-  })
-}
-
 test "--width 1 is one inch" with scenarios {
   with_tool(() => {
     expect run_command("--html page --width 1", input: goose)
@@ -334,4 +245,62 @@ test "a section that only fits when it's turned is listed" with scenarios {
 
 test "there's no list if every section fits upright" with scenarios {
   expect_list(goose, "--width 9.44 --paper tabloid", [])
+}
+
+test "a section that fits neither way round is divided, with no warning" with scenarios {
+  expect_list(goose, "--width 13.44", ["A: 2 sheets, 2 across by 1 down"])
+}
+
+test "the house at 12 inches takes six sheets of Letter" with scenarios {
+  expect_list(house, "--width 12", [
+    "A: 2 sheets, 2 across by 1 down",
+    "B: 2 sheets, 2 across by 1 down",
+    "C: 1 sheet, turned",
+    "D: 1 sheet",
+  ])
+}
+
+test "the house at 12 inches takes four sheets of Legal" with scenarios {
+  expect_list(house, "--width 12 --paper legal", [
+    "A: 1 sheet, turned", "B: 1 sheet, turned", "C: 1 sheet, turned", "D: 1 sheet",
+  ])
+}
+
+test "a divided section is turned only if that saves a sheet" with scenarios {
+  expect_list(house, "--width 17.5 --paper a4", [
+    "A: 2 sheets, 1 across by 2 down, turned",
+    "B: 2 sheets, 1 across by 2 down, turned",
+    "C: 2 sheets, 2 across by 1 down",
+    "D: 2 sheets, 2 across by 1 down",
+  ])
+}
+
+fn too_many_sheets(letter: Str) -> CommandResult {
+  stderr = "quilt: section {letter} would spread over more than 100 sheets\n"
+  CommandResult { exit_code: 2, stderr }
+}
+
+test "too many sheets exits with 2, names the first such section and saves nothing" with scenarios {
+  (width, letter) = each(("200", "A"), ("150", "B"), ("9000000000000000", "A"))
+  with_tool(() => {
+    expect run_command("house --html page --width {width}") == too_many_sheets(letter)
+    expect read_file("page") is none
+  })
+}
+
+test "too many sheets comes after a bad drawing or no order, and before a refusal" with scenarios {
+  input = each("block 1 1", partial_seam)
+  with_tool(() => {
+    expect run_command("--html page --width 200", input) == run_command("", input)
+    expect run_command("house --html {each("goose", "house")} --width 200") == too_many_sheets("A")
+    expect read_file("goose") == goose and read_file("house") == house
+  })
+}
+
+test "a page that isn't saved gets no list" with scenarios {
+  with_tool(() => {
+    expect run_command("house --html goose --width 12") == refusal_of("goose")
+    expect run_command("house --html missing/page --width 12")
+      == run_command("goose --html missing/page")
+  })
 }

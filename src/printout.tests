@@ -20,6 +20,7 @@ pub data Dot { center: Place, radius: F64 }
 // far back as a section's heading or another picture. The top left, width and height are as
 // printed, and what's drawn is as it was before any turn.
 pub data Picture {
+  heading: Text?,
   caption: List<Text>,
   top_left: Place,
   width: F64,
@@ -60,6 +61,7 @@ pub fn Printout.new(page: Str) -> Printout {
       "svg" => {
         (top_left, scale) = view_of(tag)
         picture = Picture {
+          heading: printout.headings.last(),
           caption: replace(edit caption, []),
           top_left,
           width: inches(tag, "width"),
@@ -106,14 +108,20 @@ pub fn Picture.on_paper(self, place: Place) -> Place {
   Place { x: x - @top_left.x, y: y - @top_left.y }
 }
 
+pub fn Printout.sheets_of(self, letter: Str) -> List<Picture> {
+  @pictures.filter(picture => picture.heading == "Section {letter}")
+}
+
 fn Printout.latest(self) -> edit Picture { @pictures[@pictures.size - 1] }
 
-// Returns the picture's top left, and how many of its units make an inch.
+// Returns the picture's top left, and how many of its units make an inch. That's a whole number, so
+// a place reads exactly the same on every sheet.
 fn view_of(svg: html.Tag) -> (Place, F64) {
   [left, top, width, height] = attribute(svg, "viewbox").words().map(word => float(word))
     else panic("a view box has four numbers")
-  scale = width / inches(svg, "width")
-  if not is_near(height / scale, inches(svg, "height")) {
+  scale = (width / inches(svg, "width")).round()
+  if not is_near(width / scale, inches(svg, "width"))
+      or not is_near(height / scale, inches(svg, "height")) {
     panic("the view box stretches its picture")
   }
 

@@ -13,7 +13,10 @@ pub fn text(pattern: Pattern, tilings: [Tiling]) -> Text {
   extent = max(pattern.width, pattern.height)
   for section in pattern.sections { parts.push(section_text(section, extent)) }
   if not pattern.joins.is_empty() { parts.push(joins_text(pattern.joins)) }
-  if tilings.any(tiling => tiling.is_turned) { parts.push(sheets_text(pattern.sections, tilings)) }
+  if tilings.any(tiling => tiling.is_turned or tiling.is_divided()) {
+    parts.push(sheets_text(pattern.sections, tilings))
+  }
+
   parts.join("\n")
 }
 
@@ -46,7 +49,11 @@ fn joins_text(joins: [PatternJoin]) -> Text {
 fn sheets_text(sections: [PatternSection], tilings: [Tiling]) -> Text {
   var lines = "Sheets to print\n"
   for index, tiling in tilings {
-    lines.add("{sections[index].letter}: 1 sheet")
+    lines.add("{sections[index].letter}: {tiling.sheets.size.with_noun("sheet", "sheets")}")
+    if tiling.is_divided() {
+      lines.add(", {tiling.columns.size} across by {tiling.rows.size} down")
+    }
+
     if tiling.is_turned { lines.add(", turned") }
     lines.add("\n")
   }

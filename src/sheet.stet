@@ -15,19 +15,19 @@ pub const opening: Html = """
 
   """
 
-// There's a warning for each section that's too large for the paper, in letter order. There's a
-// tiling for every section.
-pub data Page { html: Html, warnings: List<Text>, tilings: List<Tiling> }
+// There's a tiling for each section.
+pub data Page { html: Html, tilings: List<Tiling> }
+
+pub data TooManySheets { letter: Text }
 
 pub fn page(pattern: Pattern, finished_width: Inches, paper: Paper) -> Page {
   scale = F64(finished_width.units) / 1000.0 * inch / F64(pattern.width)
-  var sections = List<Html>(), warnings = List<Text>(), tilings = List<Tiling>()
+  var sections = List<Html>(), tilings = List<Tiling>()
   for section in pattern.sections {
-    figure = Foundation.new(section, scale).figure()
-    tiling = figure.tiling(paper) else Tiling { is_turned: false }
-    sections.push(section_part(section, figure, tiling, paper))
+    foundation = Foundation.new(section, scale)
+    tiling = foundation.tiling(paper) else fail TooManySheets { letter: section.letter }
+    sections.push(section_part(section, tiling, foundation.sheet_figures(tiling)))
     tilings.push(tiling)
-    if figure.oversize(paper) is some(size) { warnings.push("section {section.letter} is {size}") }
   }
 
   joining = joining_part(pattern)
@@ -40,7 +40,9 @@ pub fn page(pattern: Pattern, finished_width: Inches, paper: Paper) -> Page {
     body \{ font: 11pt sans-serif }
     section \{ break-inside: avoid }
     svg \{ display: block }
-    .warning \{ font-weight: bold }
+    .divided \{ break-inside: auto }
+    .sheet \{ break-before: page; break-after: page; break-inside: avoid }
+    .sheet p \{ margin: 0; height: 0.5in; line-height: 0.5in }
     </style>
     <h1>Foundation pattern</h1>
     <p>{report.summary(pattern)} It finishes {finished_width.text().without_trailing_zeros()} {unit} wide, and looks like this from the front.</p>
@@ -50,7 +52,7 @@ pub fn page(pattern: Pattern, finished_width: Inches, paper: Paper) -> Page {
     <svg xmlns="http://www.w3.org/2000/svg" width="1in" height="0.1in" viewBox="0 0 10 1"><rect width="10" height="1"/></svg>
     {sections}{joining}
     """
-  Page { html, warnings, tilings }
+  Page { html, tilings }
 }
 
 // With the page's margins, each of these leaves a little more than the paper's printable area.
@@ -62,18 +64,25 @@ table size_style(paper: Paper) -> Html {
   :a3      => "<style>@page \{ size: A3 }</style>"
 }
 
-fn section_part(section: PatternSection, figure: Figure, tiling: Tiling, paper: Paper) -> Html {
-  note: Html = if figure.oversize(paper) is some(size) {
-    "<p class=\"warning\">This section is {size}.</p>\n"
-  } else if tiling.is_turned {
+fn section_part(section: PatternSection, tiling: Tiling, figures: [Figure]) -> Html {
+  note: Html = if tiling.is_turned {
     "<p>This section is turned a quarter turn clockwise.</p>\n"
   } else {
     ""
   }
 
-  picture = if tiling.is_turned { figure.turned().svg() } else { figure.svg() }
   order = section.patches.map(patch => "{patch.label} {patch.name}").join(", ")
-  "<section><h2>Section {section.letter}</h2>\n{note}<p>Sew in this order: {order}.</p>\n{picture}</section>\n"
+  heading: Html = "<h2>Section {section.letter}</h2>\n{note}<p>Sew in this order: {order}.</p>\n"
+  if not tiling.is_divided() { return "<section>{heading}{figures[0].svg()}</section>\n" }
+
+  var sheets = List<Html>()
+  for index, sheet in tiling.sheets {
+    place = "row {sheet.row + 1}, column {sheet.column + 1}"
+    caption = "Section {section.letter}, sheet {index + 1} of {tiling.sheets.size}: {place}"
+    sheets.push("<div class=\"sheet\"><p>{caption}</p>\n{figures[index].svg()}</div>\n")
+  }
+
+  "<section class=\"divided\">{heading}{sheets}</section>\n"
 }
 
 fn joining_part(pattern: Pattern) -> Html {

@@ -1,6 +1,6 @@
 import ./block { Block, Length }
 import ./drawing
-import ./printout { Label, Picture, Place, Printout, Shape, is_near, tolerance_at }
+import ./printout { Label, Picture, Place, Printout, Shape, is_near, tolerance_at, whole_pictures }
 import ./samples { slashed_block }
 import ./search { find_plan }
 
@@ -126,8 +126,8 @@ fn expect_patches(picture: Picture, outlines: [List<Place>], labels: [Text]) {
 fn expect_labels_inside(picture: Picture, outlines: [List<Place>]) {
   for index, label in picture.labels { expect fits_in(label, outlines[index]) }
 
-  expect picture.is_turned or picture.top_left == Place { x: 0.0, y: 0.0 }
-  corners = outlines.flat_map(outline => outline.map(corner => picture.on_paper(corner)))
+  expect picture.top_left == Place { x: 0.0, y: 0.0 }
+  corners = outlines.flat_map(outline => outline)
   expect corners.map(corner => corner.x).max() is some(right)
     and is_near(picture.width, right + blank_edge)
   expect corners.map(corner => corner.y).max() is some(bottom)
@@ -149,28 +149,34 @@ fn expect_allowances(picture: Picture, outlines: [List<Place>]) {
   }
 }
 
+// tiling.tests shows that a page's sheets are cut from these pictures, and when it's refused.
 fn expect_true_page(block: Block, finished_width: Inches) {
   plan = find_plan(block)
   pattern = Pattern.new(block, plan)
-  printout = Printout.new(page(pattern, finished_width, :letter).html.text())
-  expect printout.pictures.size == 2 + plan.sections.size
+  pictures = whole_pictures(pattern, finished_width)
 
   scale = F64(finished_width.units) / 1000.0 / F64(block.width)
-  var all_labels = List<Text>()
+  var all_labels = List<Text>(), orders = List<Text>()
   for index, section in plan.sections {
     letter = pattern.sections[index].letter
     labels = List.filled_by(section.patches.size, at => "{letter}{at + 1}")
     outlines = outlines_on_paper(block, section.patches, scale, is_mirrored: true)
-    picture = printout.pictures[2 + index]
+    picture = pictures[index]
     expect_patches(picture, outlines, labels)
     expect_allowances(picture, outlines)
     if picture.lines.is_empty() { expect_labels_inside(picture, outlines) }
 
     order =
       List.filled_by(labels.size, at => "{labels[at]} {block.patches[section.patches[at]].name}")
-    expect printout.headings[index] == "Section {letter}"
-    expect picture.caption.last() == "Sew in this order: {order.join(", ")}."
+    orders.push("Sew in this order: {order.join(", ")}.")
     all_labels.append(labels)
+  }
+
+  saved = page(pattern, finished_width, :letter) catch TooManySheets(_) { return }
+  printout = Printout.new(saved.html.text())
+  for index, section in pattern.sections {
+    expect printout.headings[index] == "Section {section.letter}"
+    expect printout.sheets_of(section.letter)[0].caption.has(orders[index])
   }
 
   // The front view is three inches along its longer side.

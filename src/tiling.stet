@@ -9,12 +9,72 @@ pub table Paper | title: Str | width: Int | height: Int {
   a3            | "A3"       | 105_000    | 155_000
 }
 
-// How a picture is printed. A turn is a quarter turn clockwise.
-pub data Tiling { is_turned: Bool }
+pub const overlap = 5_000
+const caption_height = 5_000
+pub const max_sheets = 100
 
-// Returns none if the picture doesn't fit either way round.
+// Part of a picture's width or height, measured from its left or its top as it's printed.
+pub data Span { start: Int, end: Int }
+
+// The part of a picture that one sheet shows. A turn is a quarter turn clockwise.
+pub data Window { is_turned: Bool, across: Span, down: Span }
+
+// Rows and columns are counted from 0.
+pub data Sheet { row: Int, column: Int, window: Window }
+
+// How a picture is printed. The sheets go row by row.
+pub data Tiling { is_turned: Bool, columns: List<Span>, rows: List<Span>, sheets: List<Sheet> }
+
+// Returns none if the grid would have too many sheets both ways round.
 pub fn arrange(width: Int, height: Int, paper: Paper) -> Tiling? {
-  if width <= paper.width and height <= paper.height { return Tiling { is_turned: false } }
-  if height <= paper.width and width <= paper.height { return Tiling { is_turned: true } }
-  none
+  if paper.holds(width, height) { return one_sheet(width, height, is_turned: false) }
+  if paper.holds(height, width) { return one_sheet(height, width, is_turned: true) }
+  if needs_too_many(width, height, paper) and needs_too_many(height, width, paper) { return none }
+
+  upright = divided(width, height, paper, is_turned: false)
+  turned = divided(height, width, paper, is_turned: true)
+  if turned.sheets.size < upright.sheets.size { turned } else { upright }
+}
+
+pub fn Tiling.is_divided(self) -> Bool { @columns.size > 1 or @rows.size > 1 }
+
+fn Paper.holds(self, width: Int, height: Int) -> Bool { width <= @width and height <= @height }
+
+fn Paper.height_below_caption(self) -> Int { @height - caption_height }
+
+fn one_sheet(width: Int, height: Int, is_turned: Bool) -> Tiling {
+  across = Span { start: 0, end: width }
+  down = Span { start: 0, end: height }
+  sheet = Sheet { row: 0, column: 0, window: Window { is_turned, across, down } }
+  Tiling { is_turned, columns: [across], rows: [down], sheets: [sheet] }
+}
+
+fn needs_too_many(width: Int, height: Int, paper: Paper) -> Bool {
+  count: i128 = span_count(width, paper.width) * span_count(height, paper.height_below_caption())
+  count > max_sheets
+}
+
+fn divided(width: Int, height: Int, paper: Paper, is_turned: Bool) -> Tiling {
+  columns = spans(width, paper.width)
+  rows = spans(height, paper.height_below_caption())
+  var sheets = List<Sheet>()
+  for row, down in rows {
+    for column, across in columns {
+      sheets.push(Sheet { row, column, window: Window { is_turned, across, down } })
+    }
+  }
+
+  Tiling { is_turned, columns, rows, sheets }
+}
+
+// Covers a length with the fewest overlapping spans, none of which is longer than `shown`.
+fn spans(length: Int, shown: Int) -> List<Span> {
+  List.filled_by(span_count(length, shown), index => {
+    start = index * (shown - overlap)
+    Span { start, end: min(start + shown, length) }
+  })
+}
+
+fn span_count(length: Int, shown: Int) -> Int {
+  if length <= shown { 1 } else { (length - overlap).ceil_div(shown - overlap) }
 }

@@ -24,11 +24,20 @@ awk "$square"' BEGIN {
   for (n = 2; n < 2500; n++) { box(n, 0, n + 1, n); box(0, n, n + 1, n + 1) }
 }' > logs
 { cat logs; echo 'center: 0,0 2,0 2,2 0,2'; } > cabin
-expect_summary cabin 'Block 2500 by 2500: 4,997 patches in 1 section.'
+"$PROGRAM" cabin > out
+[ "$(head -n 1 out)" = 'Block 2500 by 2500: 4,997 patches in 1 section.' ]
 
-# Every log is too thin for its label, and the picture outgrows the paper to hold them all.
-[ "$(grep -c '^<line' page)" -eq 4997 ]
-grep -q '^quilt: section A is .* too large' err
+# Every log is too thin for its label, and the picture outgrows 100 sheets to hold them all.
+code=0
+"$PROGRAM" cabin --html page 2> err || code=$?
+[ "$code" = 2 ]
+grep -qx 'quilt: section A would spread over more than 100 sheets' err
+
+# This cabin has nearly as many moved labels as 100 sheets can hold.
+{ echo 'block 450 450'; sed -n '2,897p' logs; tail -n 1 cabin; } > hut
+expect_summary hut 'Block 450 by 450: 897 patches in 1 section.'
+[ "$(grep '^<line' page | sort -u | wc -l)" -eq 897 ]
+grep -q '^A: [0-9]* sheets, ' out
 
 # With a four-patch at its center, it's the deepest nest of joins.
 awk "$square"' BEGIN {

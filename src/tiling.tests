@@ -1,0 +1,189 @@
+// Reads a page's sheets back, and compares them with a slow model that lays paper over each
+// section's whole picture. Lengths are inches.
+import ./block { Block, Length }
+import ./drawing
+import ./pattern { Pattern }
+import ./printout { Picture, Place, Printout, whole_pictures }
+import ./samples { slashed_block, with_strips }
+import ./search { find_plan }
+import ./sheet { Inches, TooManySheets, page }
+
+// This is far less than the ten-thousandth of an inch that a page can tell apart.
+const rounding = 1.0e-7
+
+table printable_area(paper: Paper) -> (F64, F64) {
+  :letter or :a4 => (7.25, 10.0)
+  :legal         => (7.25, 13.0)
+  :tabloid       => (10.0, 16.0)
+  :a3            => (10.5, 15.5)
+}
+
+// Rows and columns are counted from 1.
+data Cell { row: Int, column: Int, left: F64, top: F64, right: F64, bottom: F64 }
+
+data Grid { is_turned: Bool, cells: List<Cell> }
+
+fn ranges_along(length: F64, shown: F64) -> List<(F64, F64)> {
+  var ranges = List<(F64, F64)>(), start = 0.0
+  while start + shown < length {
+    ranges.push((start, start + shown))
+    start += shown - 0.5
+  }
+
+  ranges + [(start, length)]
+}
+
+fn Grid.new(whole: Picture, is_turned: Bool, across: F64, down: F64) -> Grid {
+  (width, height) = if is_turned {
+    (whole.height, whole.width)
+  } else {
+    (whole.width, whole.height)
+  }
+
+  var cells = List<Cell>()
+  for row, (top, bottom) in ranges_along(height, down) {
+    for column, (left, right) in ranges_along(width, across) {
+      cells.push(Cell { row: row + 1, column: column + 1, left, top, right, bottom })
+    }
+  }
+
+  Grid { is_turned, cells }
+}
+
+// Returns none if there are too many sheets.
+fn expected_grid(whole: Picture, paper: Paper) -> Grid? {
+  (across, down) = printable_area(paper)
+  if max(whole.width, whole.height) > 100.0 * down { return none }
+
+  for is_turned in [false, true] {
+    grid = Grid.new(whole, is_turned, across, down)
+    if grid.cells.size == 1 { return grid }
+  }
+
+  grids = [false, true].map(is_turned => Grid.new(whole, is_turned, across, down - 0.5))
+  if grids.all(grid => grid.cells.size > 100) { return none }
+  grids.min_by(grid => grid.cells.size)
+}
+
+// Returns where a place of the whole picture belongs, once the sheets are taped together. A turn
+// clockwise takes the left edge to the top, and the bottom to the left.
+fn Grid.taped_place(self, whole: Picture, place: Place) -> Place {
+  Place { x, y } = whole.on_paper(place)
+  if @is_turned { Place { x: whole.height - y, y: x } } else { Place { x, y } }
+}
+
+fn is_same(first: F64, second: F64) -> Bool { (first - second).abs() < rounding }
+
+fn expect_cut_from(whole: Picture, grid: Grid, cell: Cell, sheet: Picture) {
+  expect is_same(sheet.width, cell.right - cell.left)
+  expect is_same(sheet.height, cell.bottom - cell.top)
+  expect sheet.is_turned == grid.is_turned and sheet.has_round_joins
+  for corner in whole.shapes[0].corners {
+    printed = sheet.on_paper(corner)
+    taped = grid.taped_place(whole, corner)
+    expect is_same(cell.left + printed.x, taped.x) and is_same(cell.top + printed.y, taped.y)
+  }
+
+  expect sheet.shapes == whole.shapes and sheet.labels == whole.labels
+  expect sheet.lines == whole.lines and sheet.dots == whole.dots
+}
+
+fn expect_captions(letter: Str, grid: Grid, sheets: [Picture]) {
+  for index, cell in grid.cells {
+    var lines = copy sheets[index].caption
+    if grid.cells.size > 1 {
+      number = "sheet {index + 1} of {grid.cells.size}"
+      expect lines.pop() == "Section {letter}, {number}: row {cell.row}, column {cell.column}"
+    }
+
+    if index == 0 {
+      expect lines.pop() is some(order) and order.starts_with("Sew in this order: {letter}1 ")
+      if grid.is_turned {
+        expect lines.pop() == "This section is turned a quarter turn clockwise."
+      }
+    }
+
+    expect lines.is_empty()
+  }
+}
+
+fn expect_true_sheets(block: Block, finished_width: Inches, paper: Paper) {
+  pattern = Pattern.new(block, find_plan(block))
+  wholes = whole_pictures(pattern, finished_width)
+  var grids = List<Grid>()
+  for index, section in pattern.sections {
+    grid = expected_grid(wholes[index], paper) else {
+      refused = page(pattern, finished_width, paper) catch e {
+        expect e.letter == section.letter
+        return
+      }
+
+      panic("it has too many sheets, but was laid out as {refused.tilings[index]}")
+    }
+
+    grids.push(grid)
+  }
+
+  printout = Printout.new(page(pattern, finished_width, paper).html.text())
+  expect printout.pictures.size == 2 + grids.sum(grid => grid.cells.size)
+  (across, down) = printable_area(paper)
+  expect printout.pictures.all(picture => picture.width <= across and picture.height <= down)
+
+  for index, grid in grids {
+    letter = pattern.sections[index].letter
+    sheets = printout.sheets_of(letter)
+    expect sheets.size == grid.cells.size
+    expect_captions(letter, grid, sheets)
+    for at, cell in grid.cells { expect_cut_from(wholes[index], grid, cell, sheets[at]) }
+  }
+}
+
+test "any block is refused or put on sheets as the model says" (
+  width: Length,
+  height: Length,
+  seed: u64,
+  finished_width: Inches,
+  paper: Paper,
+) {
+  expect_true_sheets(slashed_block(width, height, seed), finished_width, paper)
+}
+
+test "blocks of 5 to 100 inches are put on sheets as the model says" {
+  step = each(0..40)
+  finished_width = Inches.units(5000 + 63 * step * step)
+  expect_true_sheets(slashed_block(48, 36, u64(step)), finished_width, each(Paper.all))
+}
+
+test "a picture that has grown for its moved labels is divided with them" {
+  block = with_strips(slashed_block(1, 1, 0), 60, each(1, 2))
+  expect_true_sheets(block, each(6.69, 8, 13.5), :letter)
+}
+
+// Returns the columns and the rows on Letter, and whether they're turned.
+fn shape_on_letter(width: Int, height: Int) -> (Int, Int, Bool)? {
+  tiling = try arrange(width, height, :letter)
+  (tiling.columns.size, tiling.rows.size, tiling.is_turned)
+}
+
+// Each size is the largest for its sheets, or is a ten-thousandth of an inch more.
+test shape_on_letter {
+  72_500, 100_000  => (1, 1, false)
+  72_501, 72_500   => (1, 1, true)
+  100_000, 72_500  => (1, 1, true)
+  72_501, 72_501   => (2, 1, false)
+  72_500, 100_001  => (1, 2, false)
+  140_000, 95_000  => (2, 1, false)
+  140_001, 95_000  => (3, 1, false)
+  140_000, 95_001  => (2, 2, false)
+  680_000, 905_000 => (10, 10, false)
+  905_000, 680_000 => (10, 10, true)
+  680_001, 905_000 => none
+}
+
+test "a picture of just 7.25 by 10 inches fits, and one that's any larger doesn't" {
+  (width, height, finished_width, count) =
+    each((669, 944, 6690, 1), (1, 1, 6691, 2), (1, 1, 6695, 2), (1, 3, 3147, 2))
+  block = drawing.parse("block {width} {height}\na: 0,0 {width},0 {width},{height} 0,{height}")
+  saved = page(Pattern.new(block, find_plan(block)), Inches.units(finished_width), :letter)
+  expect Printout.new(saved.html.text()).sheets_of("A").size == count
+}
