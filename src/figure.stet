@@ -13,6 +13,9 @@ const seam_allowance = 25.0
 const margin = 28.0
 const overview_size = 300.0
 
+// An allowance that reaches no farther than this onto a sheet only touches its edge.
+const hairline = 1.0e-6
+
 const tints: List<Text> = ["#f6d6d0", "#d3e5f5", "#dcecc9", "#f9ebbd", "#e2d7f0", "#cdebe4"]
 
 // Places the pattern's points in a picture. `origin` goes at the top left margin, and a negative
@@ -63,7 +66,7 @@ pub fn Foundation.figure(self) -> Figure {
 pub fn Foundation.tiling(self, paper: Paper) -> Tiling? {
   width = try ten_thousandths(@edges.width())
   height = try ten_thousandths(@edges.height())
-  tiling.arrange(width, height, paper)
+  tiling.arrange(width, height, paper, window => @cropped(window).is_blank())
 }
 
 // Returns none for a length of billions of miles.
@@ -77,9 +80,17 @@ pub fn Foundation.sheet_figures(self, tiling: Tiling) -> List<Figure> {
   })
 }
 
+// Keeps just what shows in the window, even in part.
 fn Foundation.cropped(self, window: Window) -> Foundation {
-  Foundation { ..self, edges: @area_of(window) }
+  area = @area_of(window)
+  Foundation {
+    edges: area,
+    outlines: @outlines.filter(outline => outline.distance_to(area) < seam_allowance - hairline),
+    labels: @labels.filter(label => label.shows_in(area)),
+  }
 }
+
+fn Foundation.is_blank(self) -> Bool { @outlines.is_empty() and @labels.is_empty() }
 
 // Finds a window in the upright picture. A turned picture's left edge is the upright one's bottom.
 fn Foundation.area_of(self, window: Window) -> Rectangle {

@@ -12,6 +12,8 @@ const max_size = 16.0
 const gap = 2.0       // between one moved label and the next
 const standoff = 5.0  // between the patches and the frame, so that every pointer has a few dots
 
+const pointer_width = 1.0
+
 // A pointer tries to keep this far from what it passes.
 const clearance = 1.0
 
@@ -166,6 +168,14 @@ fn Target.is_touched_by(self, line: Stroke) -> Bool {
 pub fn PlacedLabel.bounds(self) -> Rectangle {
   Rectangle.around(@middle, text_width(@text, @size), @size)
 }
+
+// Its pointer counts too.
+pub fn PlacedLabel.shows_in(self, area: Rectangle) -> Bool {
+  @bounds().overlaps(area)
+    or (@pointer is some(pointer) and area.distance_to(pointer.stroke()) < pointer_width / 2.0)
+}
+
+fn Pointer.stroke(self) -> Stroke { Stroke { from: @start, to: @dot.center } }
 
 // This allows for a W in a wide font, since the browser chooses the font.
 fn text_width(text: Str, size: F64) -> F64 {

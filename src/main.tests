@@ -6,6 +6,7 @@ import server/scenarios {
 import ./printout { Printout }
 
 const goose: Str = embed "../examples/goose.txt"
+const halves: Str = embed "../examples/halves.txt"
 const house: Str = embed "../examples/house.txt"
 const partial_seam: Str = embed "../examples/partial-seam.txt"
 const whiskers: Str = embed "../examples/whiskers.txt"
@@ -303,4 +304,11 @@ test "a page that isn't saved gets no list" with scenarios {
     expect run_command("house --html missing/page --width 12")
       == run_command("goose --html missing/page")
   })
+}
+
+test "a blank sheet is left out of the count, but not of the grid" with scenarios {
+  expect_list(halves, "--width 16", [
+    "A: 5 sheets, 3 across by 2 down",
+    "B: 5 sheets, 3 across by 2 down, turned",
+  ])
 }

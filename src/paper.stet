@@ -54,6 +54,17 @@ fn Stroke.cross_product(self, other: Stroke) -> F64 {
 
 fn Stroke.step(self) -> (F64, F64) { (@to.x - @from.x, @to.y - @from.y) }
 
+// This is 0 if they overlap.
+pub fn Outline.distance_to(self, box: Rectangle) -> F64 {
+  if @surrounds(Position { x: box.left, y: box.top }) { return 0.0 }
+  @sides.map(side => box.distance_to(side)).min() else panic("an outline has sides")
+}
+
+fn Outline.surrounds(self, place: Position) -> Bool {
+  turns = @sides.map(side => side.cross_product(Stroke { from: side.from, to: place }))
+  turns.all(turn => turn > 0.0) or turns.all(turn => turn < 0.0)
+}
+
 pub fn Rectangle.around(center: Position, width: F64, height: F64) -> Rectangle {
   Rectangle { left: center.x, top: center.y, right: center.x, bottom: center.y }.padded(
     width / 2.0,
@@ -68,6 +79,29 @@ pub fn Rectangle.height(self) -> F64 { @bottom - @top }
 // Returns the distance from a place inside the rectangle to its nearest side.
 pub fn Rectangle.depth_of(self, place: Position) -> F64 {
   min(min(place.x - @left, @right - place.x), min(place.y - @top, @bottom - place.y))
+}
+
+// This is 0 if any of the stroke is inside the rectangle.
+pub fn Rectangle.distance_to(self, stroke: Stroke) -> F64 {
+  if stroke.runs_through(self) { return 0.0 }
+
+  var nearest = F64.infinity()
+  for end in [stroke.from, stroke.to] {
+    inside = Position { x: end.x.clamp(@left, @right), y: end.y.clamp(@top, @bottom) }
+    nearest = min(nearest, end.distance_to(inside))
+  }
+
+  for x in [@left, @right] {
+    for y in [@top, @bottom] {
+      nearest = min(nearest, stroke.distance_to(Position { x, y }))
+    }
+  }
+
+  nearest
+}
+
+pub fn Rectangle.overlaps(self, other: Rectangle) -> Bool {
+  @left < other.right and other.left < @right and @top < other.bottom and other.top < @bottom
 }
 
 pub fn Rectangle.padded(self, across: F64, down: F64) -> Rectangle {

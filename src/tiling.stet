@@ -22,17 +22,17 @@ pub data Window { is_turned: Bool, across: Span, down: Span }
 // Rows and columns are counted from 0.
 pub data Sheet { row: Int, column: Int, window: Window }
 
-// How a picture is printed. The sheets go row by row.
+// How a picture is printed. The sheets go row by row, without those that would be blank.
 pub data Tiling { is_turned: Bool, columns: List<Span>, rows: List<Span>, sheets: List<Sheet> }
 
-// Returns none if the grid would have too many sheets both ways round.
-pub fn arrange(width: Int, height: Int, paper: Paper) -> Tiling? {
+// Returns none if the whole grid would have too many sheets both ways round.
+pub fn arrange(width: Int, height: Int, paper: Paper, is_blank: fn(Window) -> Bool) -> Tiling? {
   if paper.holds(width, height) { return one_sheet(width, height, is_turned: false) }
   if paper.holds(height, width) { return one_sheet(height, width, is_turned: true) }
   if needs_too_many(width, height, paper) and needs_too_many(height, width, paper) { return none }
 
-  upright = divided(width, height, paper, is_turned: false)
-  turned = divided(height, width, paper, is_turned: true)
+  upright = divided(width, height, paper, is_blank, is_turned: false)
+  turned = divided(height, width, paper, is_blank, is_turned: true)
   if turned.sheets.size < upright.sheets.size { turned } else { upright }
 }
 
@@ -54,13 +54,20 @@ fn needs_too_many(width: Int, height: Int, paper: Paper) -> Bool {
   count > max_sheets
 }
 
-fn divided(width: Int, height: Int, paper: Paper, is_turned: Bool) -> Tiling {
+fn divided(
+  width: Int,
+  height: Int,
+  paper: Paper,
+  is_blank: fn(Window) -> Bool,
+  is_turned: Bool,
+) -> Tiling {
   columns = spans(width, paper.width)
   rows = spans(height, paper.height_below_caption())
   var sheets = List<Sheet>()
   for row, down in rows {
     for column, across in columns {
-      sheets.push(Sheet { row, column, window: Window { is_turned, across, down } })
+      window = Window { is_turned, across, down }
+      if not is_blank(window) { sheets.push(Sheet { row, column, window }) }
     }
   }
 

@@ -3,10 +3,12 @@
 import ./block { Block, Length }
 import ./drawing
 import ./pattern { Pattern }
-import ./printout { Picture, Place, Printout, whole_pictures }
+import ./printout { Label, Picture, Place, Printout, gap_between, whole_pictures }
 import ./samples { slashed_block, with_strips }
 import ./search { find_plan }
 import ./sheet { Inches, TooManySheets, page }
+
+const halves: Str = embed "../examples/halves.txt"
 
 // This is far less than the ten-thousandth of an inch that a page can tell apart.
 const rounding = 1.0e-7
@@ -62,7 +64,44 @@ fn expected_grid(whole: Picture, paper: Paper) -> Grid? {
 
   grids = [false, true].map(is_turned => Grid.new(whole, is_turned, across, down - 0.5))
   if grids.all(grid => grid.cells.size > 100) { return none }
-  grids.min_by(grid => grid.cells.size)
+  grids.map(grid => grid.without_blanks(whole)).min_by(grid => grid.cells.size)
+}
+
+fn Grid.without_blanks(self, whole: Picture) -> Grid {
+  Grid {
+    ..self,
+    cells: @cells.filter(cell => {
+      seen = @seen_in(cell, whole)
+      seen.shapes.size + seen.labels.size + seen.lines.size > 0
+    }),
+  }
+}
+
+// Keeps what would put ink in the cell.
+fn Grid.seen_in(self, cell: Cell, whole: Picture) -> Picture {
+  Picture {
+    ..whole,
+    shapes: whole.shapes.filter(shape => @gap(cell, whole, shape.corners) < shape.line_width / 2.0),
+    labels: whole.labels.filter(label => @gap(cell, whole, room_for(label)) < 0.0),
+    lines: whole.lines.filter(line => @gap(cell, whole, [line.from, line.to]) < line.width / 2.0),
+    dots: whole.dots.filter(dot => @gap(cell, whole, [dot.center]) < dot.radius),
+  }
+}
+
+fn Grid.gap(self, cell: Cell, whole: Picture, corners: [Place]) -> F64 {
+  taped = corners.map(corner => @taped_place(whole, corner))
+  gap_between(corners_of(cell.left, cell.top, cell.right, cell.bottom), taped) + rounding
+}
+
+// A label is given its size in height, and in width for a letter. A digit gets 0.65 of that.
+fn room_for(label: Label) -> List<Place> {
+  Label { text, place, size } = label
+  reach = size * text.bytes.sum(byte => if byte.is_digit() { 0.325 } else { 0.5 })
+  corners_of(place.x - reach, place.y - 0.85 * size, place.x + reach, place.y + 0.15 * size)
+}
+
+fn corners_of(left: F64, top: F64, right: F64, bottom: F64) -> List<Place> {
+  [(left, top), (right, top), (right, bottom), (left, bottom)].map(((x, y)) => Place { x, y })
 }
 
 // Returns where a place of the whole picture belongs, once the sheets are taped together. A turn
@@ -84,8 +123,22 @@ fn expect_cut_from(whole: Picture, grid: Grid, cell: Cell, sheet: Picture) {
     expect is_same(cell.left + printed.x, taped.x) and is_same(cell.top + printed.y, taped.y)
   }
 
-  expect sheet.shapes == whole.shapes and sheet.labels == whole.labels
-  expect sheet.lines == whole.lines and sheet.dots == whole.dots
+  expect_includes(sheet, grid.seen_in(cell, whole))
+  expect_includes(whole, sheet)
+}
+
+fn expect_includes(larger: Picture, smaller: Picture) {
+  expect has_in_order(larger.shapes, smaller.shapes) and has_in_order(larger.labels, smaller.labels)
+  expect has_in_order(larger.lines, smaller.lines) and has_in_order(larger.dots, smaller.dots)
+}
+
+fn has_in_order<T: Equal>(items: [T], wanted: [T]) -> Bool {
+  var found = 0
+  for item in items {
+    if found < wanted.size and item == wanted[found] { found += 1 }
+  }
+
+  found == wanted.size
 }
 
 fn expect_captions(letter: Str, grid: Grid, sheets: [Picture]) {
@@ -161,7 +214,7 @@ test "a picture that has grown for its moved labels is divided with them" {
 
 // Returns the columns and the rows on Letter, and whether they're turned.
 fn shape_on_letter(width: Int, height: Int) -> (Int, Int, Bool)? {
-  tiling = try arrange(width, height, :letter)
+  tiling = try arrange(width, height, :letter, _ => false)
   (tiling.columns.size, tiling.rows.size, tiling.is_turned)
 }
 
@@ -186,4 +239,37 @@ test "a picture of just 7.25 by 10 inches fits, and one that's any larger doesn'
   block = drawing.parse("block {width} {height}\na: 0,0 {width},0 {width},{height} 0,{height}")
   saved = page(Pattern.new(block, find_plan(block)), Inches.units(finished_width), :letter)
   expect Printout.new(saved.html.text()).sheets_of("A").size == count
+}
+
+test "the two halves of a 16-inch block each leave out the sheet in their empty corner" {
+  block = drawing.parse(halves)
+  printout = Printout.new(page(Pattern.new(block, find_plan(block)), 16, :letter).html.text())
+  expect printout.pictures[2..].map(picture => picture.caption[picture.caption.size - 1]) == [
+    "Section A, sheet 1 of 5: row 1, column 1",
+    "Section A, sheet 2 of 5: row 1, column 2",
+    "Section A, sheet 3 of 5: row 1, column 3",
+    "Section A, sheet 4 of 5: row 2, column 1",
+    "Section A, sheet 5 of 5: row 2, column 2",
+    "Section B, sheet 1 of 5: row 1, column 1",
+    "Section B, sheet 2 of 5: row 1, column 2",
+    "Section B, sheet 3 of 5: row 2, column 1",
+    "Section B, sheet 4 of 5: row 2, column 2",
+    "Section B, sheet 5 of 5: row 2, column 3",
+  ]
+}
+
+test "a sheet is printed as soon as an allowance reaches its corner" {
+  // The corner of row 2, column 2 is a quarter inch from A's long side at 14.8364 inches.
+  block = drawing.parse(halves)
+  pattern = Pattern.new(block, find_plan(block))
+  expect page(pattern, 14.836, :letter).tilings[0].sheets.size == 4
+  expect page(pattern, 14.837, :letter).tilings[0].sheets.size == 5
+  expect_true_sheets(block, each(14.836, 14.837, 67.5), :letter)
+}
+
+test "a sheet with only labels and pointers is printed" {
+  block = with_strips(slashed_block(1, 1, 0), 100, 1)
+  saved = page(Pattern.new(block, find_plan(block)), 1, :letter)
+  expect Printout.new(saved.html.text()).sheets_of("A").any(sheet => sheet.shapes.is_empty())
+  expect_true_sheets(block, 1, :letter)
 }
