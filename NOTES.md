@@ -4,9 +4,10 @@
 - **Should a section be refused when it's only its moved labels that need over 100 sheets?** The
   ticket blames a mistyped width, but about 1,000 thin patches in one section do it on Letter even at
   6 inches. Here it's refused, as the ticket's rule says. Such a page used to be saved with a warning.
-- **May an overlap show a third cross?** The ticket asks for two. But a last row or column can be
-  barely more than its overlap, as with a 9-inch square on Letter, and then its own two crosses both
-  lie on the sheets before it. Here those sheets show both, so that no cross lacks a partner.
+- **May an overlap show more than two crosses?** The ticket asks for two. But a last row or column can
+  be barely more than its overlap, as with a 9-inch square on Letter, and then its own two crosses
+  both lie on the sheets before it. Here a sheet shows every cross that fits on it, so that the
+  crosses within an overlap always match.
 
 ## Rules that must always hold
 1. Every step is one straight seam, and that seam is the whole border between the two pieces.
@@ -65,7 +66,8 @@
 - Too many sheets is reported for the first such section, after a bad drawing or no order, and before
   a refusal to overwrite.
 - There's a cross at each end of an overlap, so four sheets that meet share one. It steps aside for
-  labels, and a little for seams and pointers. If labels leave it no room, it's printed beneath them.
+  labels, and a little for seams and pointers. In a very short overlap, labels can push it to the
+  other end. If they leave it no room at all, it's printed beneath them.
 - A divided section's heading and sewing order are on the piece of paper before its first sheet.
 - A moved label is 7.2 points, and stands just outside the rectangle that holds its section. If there
   are too many for that, they stand farther out. A picture that grows for them may then be turned

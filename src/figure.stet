@@ -1,5 +1,6 @@
 // Draws the pictures on a page: the block's front view, and each section's foundation.
 import markup
+import ./crosses { arm_length }
 import ./geometry { Point }
 import ./labels { PlacedLabel, Pointer, Target }
 import ./paper { Disc, Outline, Position, Rectangle, Stroke }
@@ -55,10 +56,12 @@ pub fn Foundation.new(section: PatternSection, scale: F64) -> Foundation {
   Foundation { edges, outlines: section.patches.map(patch => view.outline(patch)), labels: placed }
 }
 
-pub fn Foundation.figure(self) -> Figure {
+// The crosses go on before the labels, so that they can't hide one.
+pub fn Foundation.figure(self, cross_centers: [Position]) -> Figure {
   // A thick line round each patch makes the allowance, once the patches cover its inner half.
   shapes = @outlines.map(outline => allowance_part(outline))
     + @outlines.map(outline => patch_part(outline, "white"))
+    + cross_centers.map(center => cross_part(center))
     + @labels.map(label => label_part(label))
   Figure.new(@edges, shapes)
 }
@@ -74,8 +77,10 @@ fn ten_thousandths(length: F64) -> Int? { (length * 100.0).round().to_int() }
 
 // Returns a figure for each of the tiling's sheets.
 pub fn Foundation.sheet_figures(self, tiling: Tiling) -> List<Figure> {
+  squares = crosses.place(tiling, square => @has_label_in(square), square => @has_line_in(square))
   tiling.sheets.map(sheet => {
-    figure = @cropped(sheet.window).figure()
+    shown = squares.filter(square => sheet.window.holds(square))
+    figure = @cropped(sheet.window).figure(shown.map(square => @area_of(square).center()))
     if tiling.is_turned { figure.turned() } else { figure }
   })
 }
@@ -91,6 +96,18 @@ fn Foundation.cropped(self, window: Window) -> Foundation {
 }
 
 fn Foundation.is_blank(self) -> Bool { @outlines.is_empty() and @labels.is_empty() }
+
+fn Foundation.has_label_in(self, window: Window) -> Bool {
+  area = @area_of(window)
+  @labels.any(label => label.bounds().overlaps(area))
+}
+
+// A line is a seam or a pointer.
+fn Foundation.has_line_in(self, window: Window) -> Bool {
+  area = @area_of(window)
+  @labels.any(label => label.pointer is some(pointer) and area.distance_to(pointer.stroke()) == 0.0)
+    or @outlines.any(outline => outline.sides.any(side => area.distance_to(side) == 0.0))
+}
 
 // Finds a window in the upright picture. A turned picture's left edge is the upright one's bottom.
 fn Foundation.area_of(self, window: Window) -> Rectangle {
@@ -182,6 +199,14 @@ fn pointer_part(pointer: Pointer) -> Html {
     <circle cx="{x}" cy="{y}" r="{dot.radius.to_fixed(2)}" fill="#c00"/>
 
     """
+}
+
+fn cross_part(center: Position) -> Html {
+  arm = hundredths(arm_length)
+  Position { x, y } = center
+  level = "M {(x - arm).to_fixed(2)} {y.to_fixed(2)} h {2.0 * arm}"
+  upright = "M {x.to_fixed(2)} {(y - arm).to_fixed(2)} v {2.0 * arm}"
+  "<path class=\"cross\" d=\"{level} {upright}\" fill=\"none\" stroke=\"#06c\"/>\n"
 }
 
 fn View.place(self, point: Point) -> Position {

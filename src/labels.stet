@@ -169,13 +169,16 @@ pub fn PlacedLabel.bounds(self) -> Rectangle {
   Rectangle.around(@middle, text_width(@text, @size), @size)
 }
 
-// Its pointer counts too.
+// Its pointer and its dot count too.
 pub fn PlacedLabel.shows_in(self, area: Rectangle) -> Bool {
-  @bounds().overlaps(area)
-    or (@pointer is some(pointer) and area.distance_to(pointer.stroke()) < pointer_width / 2.0)
+  if @bounds().overlaps(area) { return true }
+
+  pointer = @pointer else return false
+  area.distance_to(pointer.stroke()) < pointer_width / 2.0
+    or area.distance_to_place(pointer.dot.center) < pointer.dot.radius
 }
 
-fn Pointer.stroke(self) -> Stroke { Stroke { from: @start, to: @dot.center } }
+pub fn Pointer.stroke(self) -> Stroke { Stroke { from: @start, to: @dot.center } }
 
 // This allows for a W in a wide font, since the browser chooses the font.
 fn text_width(text: Str, size: F64) -> F64 {

@@ -72,6 +72,10 @@ pub fn Rectangle.around(center: Position, width: F64, height: F64) -> Rectangle 
   )
 }
 
+pub fn Rectangle.center(self) -> Position {
+  Position { x: (@left + @right) / 2.0, y: (@top + @bottom) / 2.0 }
+}
+
 pub fn Rectangle.width(self) -> F64 { @right - @left }
 
 pub fn Rectangle.height(self) -> F64 { @bottom - @top }
@@ -85,12 +89,7 @@ pub fn Rectangle.depth_of(self, place: Position) -> F64 {
 pub fn Rectangle.distance_to(self, stroke: Stroke) -> F64 {
   if stroke.runs_through(self) { return 0.0 }
 
-  var nearest = F64.infinity()
-  for end in [stroke.from, stroke.to] {
-    inside = Position { x: end.x.clamp(@left, @right), y: end.y.clamp(@top, @bottom) }
-    nearest = min(nearest, end.distance_to(inside))
-  }
-
+  var nearest = min(@distance_to_place(stroke.from), @distance_to_place(stroke.to))
   for x in [@left, @right] {
     for y in [@top, @bottom] {
       nearest = min(nearest, stroke.distance_to(Position { x, y }))
@@ -98,6 +97,10 @@ pub fn Rectangle.distance_to(self, stroke: Stroke) -> F64 {
   }
 
   nearest
+}
+
+pub fn Rectangle.distance_to_place(self, place: Position) -> F64 {
+  place.distance_to(Position { x: place.x.clamp(@left, @right), y: place.y.clamp(@top, @bottom) })
 }
 
 pub fn Rectangle.overlaps(self, other: Rectangle) -> Bool {

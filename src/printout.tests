@@ -16,6 +16,8 @@ pub data Line { from: Place, to: Place, width: F64, is_dotted: Bool }
 
 pub data Dot { center: Place, radius: F64 }
 
+pub data Cross { center: Place, arm: F64, color: Text }
+
 // The shapes are in the order they're painted. The caption has the paragraphs above the picture, as
 // far back as a section's heading or another picture. The top left, width and height are as
 // printed, and what's drawn is as it was before any turn.
@@ -31,6 +33,7 @@ pub data Picture {
   labels: List<Label> = [],
   lines: List<Line> = [],
   dots: List<Dot> = [],
+  crosses: List<Cross> = [],
 }
 
 pub data Printout {
@@ -80,7 +83,12 @@ pub fn Printout.new(page: Str) -> Printout {
       }
       "polygon" | "rect" => {
         if not printout.latest().lines.is_empty() { panic("a shape is painted over a pointer") }
+        if not printout.latest().crosses.is_empty() { panic("a shape is painted over a cross") }
         printout.latest().shapes.push(shape_of(tag, units_per_inch))
+      }
+      "path" => {
+        if not printout.latest().labels.is_empty() { panic("a cross is painted over a label") }
+        printout.latest().crosses.push(cross_of(tag, units_per_inch))
       }
       "line" => printout.latest().lines.push(line_of(tag, units_per_inch))
       "circle" => printout.latest().dots.push(Dot {
@@ -142,6 +150,24 @@ fn line_of(tag: html.Tag, units_per_inch: F64) -> Line {
   }
 }
 
+fn cross_of(tag: html.Tag, units_per_inch: F64) -> Cross {
+  path = attribute(tag, "d")
+  ["M", left, y, "h", width, "M", x, top, "v", height] =
+    path.words().list() else panic("not a cross")
+  arm = float(width) / 2.0
+  if height != width
+      or not is_near(float(x) - float(left), arm)
+      or not is_near(float(y) - float(top), arm) {
+    panic("a cross's arms are uneven")
+  }
+
+  Cross {
+    center: Place { x: float(x) / units_per_inch, y: float(y) / units_per_inch },
+    arm: arm / units_per_inch,
+    color: attribute(tag, "stroke"),
+  }
+}
+
 // The defaults here and for a shape's colors are SVG's.
 fn line_width(tag: html.Tag) -> F64 {
   if tag.get("stroke") is none { 0.0 } else { float(tag.get("stroke-width") else "1") }
@@ -191,7 +217,7 @@ fn float(text: Str) -> F64 { text.to_float() else panic("not a number: {text}") 
 pub fn whole_pictures(pattern: Pattern, finished_width: Inches) -> List<Picture> {
   scale = F64(finished_width.units) / 1000.0 * 100.0 / F64(pattern.width)
   pattern.sections.map(
-    section => Printout.new(Foundation.new(section, scale).figure().svg().text()).pictures[0]
+    section => Printout.new(Foundation.new(section, scale).figure([]).svg().text()).pictures[0]
   )
 }
 

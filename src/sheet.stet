@@ -15,6 +15,14 @@ pub const opening: Html = """
 
   """
 
+const taping: Html = """
+  <p>To tape a section's sheets together, lay them out by the row and column in their captions.
+  A sheet that would be blank is left out. Trim off any caption or blank margin that's in the way,
+  and overlap each sheet with its neighbors so that their small blue crosses lie exactly on one
+  another. It helps to hold them up to a window. The crosses aren't for sewing.</p>
+
+  """
+
 // There's a tiling for each section.
 pub data Page { html: Html, tilings: List<Tiling> }
 
@@ -30,6 +38,7 @@ pub fn page(pattern: Pattern, finished_width: Inches, paper: Paper) -> Page {
     tilings.push(tiling)
   }
 
+  help: Html = if tilings.any(tiling => tiling.is_divided()) { taping } else { "" }
   joining = joining_part(pattern)
   unit = if finished_width == 1 { "inch" } else { "inches" }
   html: Html = """
@@ -50,7 +59,7 @@ pub fn page(pattern: Pattern, finished_width: Inches, paper: Paper) -> Page {
     <p>The patterns are mirrored: put the fabric on the unprinted side, and sew on the lines.
     The gray band is a quarter-inch seam allowance. Load {paper.title} paper. Print at 100%, and check that this bar is one inch long.</p>
     <svg xmlns="http://www.w3.org/2000/svg" width="1in" height="0.1in" viewBox="0 0 10 1"><rect width="10" height="1"/></svg>
-    {sections}{joining}
+    {help}{sections}{joining}
     """
   Page { html, tilings }
 }

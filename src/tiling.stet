@@ -38,6 +38,20 @@ pub fn arrange(width: Int, height: Int, paper: Paper, is_blank: fn(Window) -> Bo
 
 pub fn Tiling.is_divided(self) -> Bool { @columns.size > 1 or @rows.size > 1 }
 
+pub fn Span.middle(self) -> Int { (@start + @end) / 2 }
+
+pub fn Span.holds(self, other: Span) -> Bool { @start <= other.start and other.end <= @end }
+
+fn Span.overlaps(self, other: Span) -> Bool { @start < other.end and other.start < @end }
+
+pub fn Window.holds(self, other: Window) -> Bool {
+  @across.holds(other.across) and @down.holds(other.down)
+}
+
+pub fn Window.overlaps(self, other: Window) -> Bool {
+  @across.overlaps(other.across) and @down.overlaps(other.down)
+}
+
 fn Paper.holds(self, width: Int, height: Int) -> Bool { width <= @width and height <= @height }
 
 fn Paper.height_below_caption(self) -> Int { @height - caption_height }

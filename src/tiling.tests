@@ -3,12 +3,16 @@
 import ./block { Block, Length }
 import ./drawing
 import ./pattern { Pattern }
-import ./printout { Label, Picture, Place, Printout, gap_between, whole_pictures }
+import ./printout {
+  Cross, Label, Picture, Place, Printout, box_of, gap_between, outlines_in, whole_pictures,
+}
 import ./samples { slashed_block, with_strips }
 import ./search { find_plan }
 import ./sheet { Inches, TooManySheets, page }
 
 const halves: Str = embed "../examples/halves.txt"
+const house: Str = embed "../examples/house.txt"
+const whiskers: Str = embed "../examples/whiskers.txt"
 
 // This is far less than the ten-thousandth of an inch that a page can tell apart.
 const rounding = 1.0e-7
@@ -160,6 +164,94 @@ fn expect_captions(letter: Str, grid: Grid, sheets: [Picture]) {
   }
 }
 
+fn expect_crosses(whole: Picture, grid: Grid, sheets: [Picture]) {
+  // Each sheet starts as a piece by itself, and taping two sheets joins their pieces.
+  var pieces = List.filled_by(sheets.size, index => index)
+  for first, one in grid.cells {
+    var matched = List<Cross>()
+    for second, other in grid.cells {
+      if (one.row - other.row).abs() + (one.column - other.column).abs() != 1 { continue }
+
+      // A sheet shows each cross that would be on it with a hundredth of an inch to spare.
+      shared =
+        sheets[first].crosses.filter(cross => grid.gap(other, whole, [cross.center]) < -0.059_99)
+      expect shared.all(cross => sheets[second].crosses.has(cross))
+      places = shared.map(cross => grid.place_past_labels(whole, cross))
+      expect_one_at_each_end(
+        one,
+        other,
+        places.filter(place => not grid.is_extra(place, one, other)),
+      )
+      matched.extend(shared)
+      pieces = pieces.map(piece => if piece == pieces[second] { pieces[first] } else { piece })
+    }
+
+    for cross in sheets[first].crosses {
+      expect matched.has(cross) and cross.color == "#06c" and cross.arm == 0.05
+      Place { x, y } = sheets[first].on_paper(cross.center)
+      expect cross.arm < x < sheets[first].width - cross.arm
+      expect cross.arm < y < sheets[first].height - cross.arm
+      expect sheets[first].labels.all(label => gap_between(square_of(cross), box_of(label)) > 0.0)
+    }
+  }
+
+  expect pieces.all(piece => piece == pieces[0])
+}
+
+fn expect_one_at_each_end(one: Cell, other: Cell, places: [Place]) {
+  (start, end, along) = if one.row == other.row {
+    (one.top, one.bottom, places.map(place => place.y))
+  } else {
+    (one.left, one.right, places.map(place => place.x))
+  }
+
+  near = min(0.75, (end - start) / 2.0)
+  expect along.sorted() is [first, second] and first < start + near and second > end - near
+}
+
+// Returns where a cross is. But moved labels may leave it no way to the picture's right or bottom
+// edge. One that stands against such a wall of them counts as being at that edge.
+fn Grid.place_past_labels(self, whole: Picture, cross: Cross) -> Place {
+  Place { x, y } = @taped_place(whole, cross.center)
+  (right, bottom) = if @is_turned {
+    (whole.height, whole.width)
+  } else {
+    (whole.width, whole.height)
+  }
+
+  beside = [-0.18, -0.06, 0.06, 0.18]
+  if right - x < 0.45 and beside.all(step => @is_by_label(whole, x + 0.02, y + step)) {
+    Place { x: right, y }
+  } else if bottom - y < 0.45 and beside.all(step => @is_by_label(whole, x + step, y + 0.02)) {
+    Place { x, y: bottom }
+  } else {
+    Place { x, y }
+  }
+}
+
+fn Grid.is_by_label(self, whole: Picture, x: F64, y: F64) -> Bool {
+  whole.labels.any(
+    label => gap_between(
+      [Place { x, y }],
+      room_for(label).map(corner => @taped_place(whole, corner)),
+    ) < 0.06
+  )
+}
+
+// The far half of a last row or column that's under an inch lies partly on the sheets before it.
+// A cross there is for the sheets within that row or column, though the others show it too.
+fn Grid.is_extra(self, place: Place, one: Cell, other: Cell) -> Bool {
+  @cells.any(
+    cell => (cell.row > min(one.row, other.row) and place.y > (cell.top + cell.bottom) / 2.0)
+      or (cell.column > min(one.column, other.column) and place.x > (cell.left + cell.right) / 2.0)
+  )
+}
+
+fn square_of(cross: Cross) -> List<Place> {
+  Cross { center, arm, .. } = cross
+  corners_of(center.x - arm, center.y - arm, center.x + arm, center.y + arm)
+}
+
 fn expect_true_sheets(block: Block, finished_width: Inches, paper: Paper) {
   pattern = Pattern.new(block, find_plan(block))
   wholes = whole_pictures(pattern, finished_width)
@@ -177,7 +269,8 @@ fn expect_true_sheets(block: Block, finished_width: Inches, paper: Paper) {
     grids.push(grid)
   }
 
-  printout = Printout.new(page(pattern, finished_width, paper).html.text())
+  saved = page(pattern, finished_width, paper).html.into_text()
+  printout = Printout.new(saved)
   expect printout.pictures.size == 2 + grids.sum(grid => grid.cells.size)
   (across, down) = printable_area(paper)
   expect printout.pictures.all(picture => picture.width <= across and picture.height <= down)
@@ -188,7 +281,11 @@ fn expect_true_sheets(block: Block, finished_width: Inches, paper: Paper) {
     expect sheets.size == grid.cells.size
     expect_captions(letter, grid, sheets)
     for at, cell in grid.cells { expect_cut_from(wholes[index], grid, cell, sheets[at]) }
+    expect_crosses(wholes[index], grid, sheets)
   }
+
+  is_divided = grids.any(grid => grid.cells.size > 1)
+  expect saved.count("To tape a section's sheets together") == if is_divided { 1 } else { 0 }
 }
 
 test "any block is refused or put on sheets as the model says" (
@@ -272,4 +369,46 @@ test "a sheet with only labels and pointers is printed" {
   saved = page(Pattern.new(block, find_plan(block)), 1, :letter)
   expect Printout.new(saved.html.text()).sheets_of("A").any(sheet => sheet.shapes.is_empty())
   expect_true_sheets(block, 1, :letter)
+}
+
+test "a cross steps aside for a label that's just where four sheets meet" {
+  expect_true_sheets(
+    drawing.parse("block 1344 1794\na: 0,0 1344,0 1344,1794 0,1794"),
+    13.44,
+    :letter,
+  )
+}
+
+test "a last row or column that's little more than its overlap still has two crosses" {
+  // Beyond these sizes, a square needs another row, another column, or both.
+  size = each(8940, 13_440, 26_940) + each(1, 60, 110, 120, 130, 200, 250, 500)
+  expect_true_sheets(drawing.parse("block 1 1\na: 0,0 1,0 1,1 0,1"), Inches.units(size), :letter)
+}
+
+test "crosses keep clear of labels in a section of narrow strips" {
+  count = each(30, 50, 90)
+  is_level = each(false, true)
+  strips = List.filled_by(count, at => if is_level {
+    "p{at}: 0,{at} {count},{at} {count},{at + 1} 0,{at + 1}"
+  } else {
+    "p{at}: {at},0 {at},{count} {at + 1},{count} {at + 1},0"
+  })
+
+  block = drawing.parse("block {count} {count}\n{strips.join("\n")}")
+  expect_true_sheets(block, each(6.7, 7, 9, 13.44, 13.5, 18), :letter)
+}
+
+test "the examples' crosses touch no seam or pointer" {
+  block = drawing.parse(each(halves, house, whiskers))
+  saved = page(Pattern.new(block, find_plan(block)), Inches.units(500 * each(14..60)), :letter)
+  for sheet in Printout.new(saved.html.text()).pictures {
+    for square in sheet.crosses.map(cross => square_of(cross)) {
+      expect sheet.lines.all(line => gap_between(square, [line.from, line.to]) > 0.005)
+      for outline in outlines_in(sheet) {
+        for at, corner in outline {
+          expect gap_between(square, [corner, outline[(at + 1) % outline.size]]) > 0.005
+        }
+      }
+    }
+  }
 }
