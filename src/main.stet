@@ -71,6 +71,9 @@ fn run(options: Options) {
   claim before io.save(saved, _) { holds_drawing(path: saved) returned false }
   claim never uses files except [files.read, io.save]
 
+  // Nothing is saved if a section has too many sheets.
+  claim before io.save(_, _) { sheet.page returned _ }
+
   // The one save comes after looking at what's there. If that's a regular file, what was read of it
   // shows that it's empty or is a page.
   claim io.save.calls.size <= 1

@@ -27,6 +27,30 @@ pub data Tiling { is_turned: Bool, columns: List<Span>, rows: List<Span>, sheets
 
 // Returns none if the whole grid would have too many sheets both ways round.
 pub fn arrange(width: Int, height: Int, paper: Paper, is_blank: fn(Window) -> Bool) -> Tiling? {
+  // Every sheet fits the paper, with its caption if it has one. That's half an inch tall.
+  claim if result is some(tiling) {
+    every sheet in tiling.sheets {
+      sheet.window.across.length() <= paper.width
+        and sheet.window.down.length() + (if tiling.is_divided() { 5_000 } else { 0 })
+          <= paper.height
+    }
+  }
+
+  // The grid covers just the picture, and neighbors overlap by half an inch.
+  claim if result is some(tiling) {
+    covers(tiling.columns, if tiling.is_turned { height } else { width })
+      and covers(tiling.rows, if tiling.is_turned { width } else { height })
+  }
+
+  // A picture that fits on one sheet gets one, and is only turned if it has to be.
+  spec fits_upright = width <= paper.width and height <= paper.height
+  claim if fits_upright or (height <= paper.width and width <= paper.height) {
+    result is some(tiling)
+      and tiling.sheets.size == 1
+      and not tiling.is_divided()
+      and tiling.is_turned != fits_upright
+  }
+
   if paper.holds(width, height) { return one_sheet(width, height, is_turned: false) }
   if paper.holds(height, width) { return one_sheet(height, width, is_turned: true) }
   if needs_too_many(width, height, paper) and needs_too_many(height, width, paper) { return none }
@@ -35,6 +59,15 @@ pub fn arrange(width: Int, height: Int, paper: Paper, is_blank: fn(Window) -> Bo
   turned = divided(height, width, paper, is_blank, is_turned: true)
   if turned.sheets.size < upright.sheets.size { turned } else { upright }
 }
+
+spec fn covers(spans: [Span], length: Int) -> Bool {
+  spans.size > 0
+    and spans[0].start == 0
+    and spans[spans.size - 1].end == length
+    and every index in 1..spans.size { spans[index - 1].end - spans[index].start == 5_000 }
+}
+
+spec fn Span.length(self) -> Int { @end - @start }
 
 pub fn Tiling.is_divided(self) -> Bool { @columns.size > 1 or @rows.size > 1 }
 
@@ -90,6 +123,13 @@ fn divided(
 
 // Covers a length with the fewest overlapping spans, none of which is longer than `shown`.
 fn spans(length: Int, shown: Int) -> List<Span> {
+  require shown > overlap
+  claim covers(result, length)
+  claim every span in result { span.length() <= shown }
+  claim every index in 0..result.size - 1 {
+    result[index].length() == shown and result[index].end < length
+  }
+
   List.filled_by(span_count(length, shown), index => {
     start = index * (shown - overlap)
     Span { start, end: min(start + shown, length) }
