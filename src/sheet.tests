@@ -222,3 +222,11 @@ test "a turned pattern is still mirrored, and has its top at the right" {
   expect red.map(corner => "{corner.x.to_fixed(4)},{corner.y.to_fixed(4)}")
     == ["4.2800,8.2800", "4.2800,6.2800", "0.2800,8.2800"]
 }
+
+test "each sheet of a divided section has its own piece of paper, and half an inch for its caption" {
+  page = page_for(flag, 12)
+  expect page.count(`<div class="sheet"><p>Section A, sheet `) == 2
+    and page.count("</svg></div>") == 2
+  expect page.contains(`.sheet { break-before: page; break-after: page; break-inside: avoid }`)
+  expect page.contains(`.sheet p { margin: 0; height: 0.5in;`)
+}
