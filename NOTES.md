@@ -2,7 +2,7 @@
 
 ## Open questions about the spec
 - **Should a section be refused when it's only its moved labels that need over 100 sheets?** The
-  ticket blames a mistyped width, but about 1,000 thin patches in one section do it on Letter even at
+  ticket blames a mistyped width, but about 1,200 thin patches in one section do it on Letter even at
   6 inches. Here it's refused, as the ticket's rule says. Such a page used to be saved with a warning.
 - **May an overlap show more than two crosses?** The ticket asks for two. But a last row or column can
   be barely more than its overlap, as with a 9-inch square on Letter, and then its own two crosses

@@ -33,10 +33,10 @@ code=0
 [ "$code" = 2 ]
 grep -qx 'quilt: section A would spread over more than 100 sheets' err
 
-# This cabin has nearly as many moved labels as 100 sheets can hold.
-{ echo 'block 450 450'; sed -n '2,897p' logs; tail -n 1 cabin; } > hut
-expect_summary hut 'Block 450 by 450: 897 patches in 1 section.'
-[ "$(grep '^<line' page | sort -u | wc -l)" -eq 897 ]
+# This cabin's moved labels take a grid of 90 sheets.
+{ echo 'block 550 550'; sed -n '2,1097p' logs; tail -n 1 cabin; } > hut
+expect_summary hut 'Block 550 by 550: 1,097 patches in 1 section.'
+[ "$(grep '^<line' page | sort -u | wc -l)" -eq 1097 ]
 grep -q '^A: [0-9]* sheets, ' out
 
 # With a four-patch at its center, it's the deepest nest of joins.
