@@ -1,13 +1,10 @@
 # Notes
 
 ## Open questions about the spec
-- **Should a section be refused when it's only its moved labels that need over 100 sheets?** The
-  ticket blames a mistyped width, but about 1,200 thin patches in one section do it on Letter even at
-  6 inches. Here it's refused, as the ticket's rule says. Such a page used to be saved with a warning.
-- **May an overlap show more than two crosses?** The ticket asks for two. But a last row or column can
-  be barely more than its overlap, as with a 9-inch square on Letter, and then its own two crosses
-  both lie on the sheets before it. Here a sheet shows every cross that fits on it, so that the
-  crosses within an overlap always match.
+- **Should `--first` be refused when no order of the patch's section begins with it?** The ticket
+  doesn't list that case. The house's "left wall" is one: it lies along both the door and the lintel,
+  so they have to be sewn first. Only other sections could make it number 1, and the ticket keeps the
+  sections as they are. Here it's a `--first` that quilt can't use, and exits with 2.
 
 ## Rules that must always hold
 1. Every step is one straight seam, and that seam is the whole border between the two pieces.
@@ -26,6 +23,9 @@
     every patch, allowance and label.
 12. Turned or divided, a pattern is still the mirror image of what I drew.
 13. The paper never changes the sections or the sewing order.
+14. In any pattern that I get, each patch that I named with `--first` is number 1 in its section.
+15. A section in which I named no patch is just as it would be without `--first`.
+16. `--first` never changes a section's letter, which patches it has, or the joining order.
 
 ## Other rules
 - A block is a rectangle, and its corners are whole numbers. A design that needs half squares is
@@ -37,7 +37,11 @@
 - A patch with an inside corner is a valid drawing that has no order, so it exits with 1.
 - The search for the fewest sections stops after a fixed amount of work, and takes the best that it
   has found. The same drawing always gets the same pattern.
-- Within a section, patches are sewn in the order they're drawn, as far as the seams allow.
+- A section is ordered backward: of the patches that could go on last, the one that's drawn latest
+  does, unless it's named by `--first`.
+- Whatever follows `--first` is a name, even if it begins with a dash, since a patch's name may.
+- Of several `--first` that can't be used, the earliest on the command line is reported. That comes
+  after a bad drawing or no order, and before too many sheets or a refusal to overwrite.
 - A patch that can only go on after sections are joined, such as a border, is a section by itself.
 - Sections are lettered A to Z, and then AA, AB and so on.
 - Points in a pattern are mirrored. Points in a message about the drawing are as they were drawn.
@@ -67,7 +71,8 @@
   a refusal to overwrite.
 - There's a cross at each end of an overlap, so four sheets that meet share one. It steps aside for
   labels, and a little for seams and pointers. In a very short overlap, labels can push it to the
-  other end. If they leave it no room at all, it's printed beneath them.
+  other end. If they leave it no room at all, it's printed beneath them. A sheet shows every cross
+  that fits on it.
 - A divided section's heading and sewing order are on the piece of paper before its first sheet.
 - A moved label is 7.2 points, and stands just outside the rectangle that holds its section. If there
   are too many for that, they stand farther out. A picture that grows for them may then be turned
