@@ -19,6 +19,7 @@ pub type Model {
   halves: List<Int>,  // for each line, the patches that reach past it
   fewest: Map<Int, Int?> = Map(),
   several_sections: Set<Int> = Set(),
+  dead_ends: Set<(Size, Int)> = Set(),
 }
 
 pub fn Model.new(sample: Sample, method: Method) -> Model {
@@ -81,6 +82,25 @@ pub fn Model.is_one_section(edit self, piece: Int) -> Bool {
 
   @several_sections.add(piece)
   false
+}
+
+// Working backward, of the patches that could go on last, the one that's drawn latest does. One
+// only could if the others can be sewn before it, so this backtracks.
+pub fn Model.order_from(edit self, first: Size, piece: Int) -> List<Size>? {
+  if piece == 1 << first { return [first] }
+  if @dead_ends.has((first, piece)) { return none }
+
+  for id in reverse members(piece) {
+    rest = piece - (1 << id)
+    if id != first
+        and @seam(1 << id, rest) is not none
+        and @order_from(first, rest) is some(order) {
+      return order + [id]
+    }
+  }
+
+  @dead_ends.add((first, piece))
+  none
 }
 
 // Returns none if there's no order at all.

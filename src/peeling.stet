@@ -29,17 +29,17 @@ pub fn sides_by_patch(block: Block) -> List<List<Side>> {
 // The patches that came off a piece, in that order, with their seams, and those that are left.
 pub data Peeled { patches: List<PatchId>, seams: List<Segment>, rest: BitSet }
 
-// Returns none if the piece can't be sewn on one paper.
-pub fn peel(sides: [List<Side>], piece: BitSet) -> Section? {
-  Peeled { patches, seams, rest } = peel_loose(sides, piece)
+// Returns none if the piece can't be sewn on one paper, beginning with `first` if that's given.
+pub fn peel(sides: [List<Side>], piece: BitSet, first: PatchId? = none) -> Section? {
+  Peeled { patches, seams, rest } = peel_loose(sides, piece, first)
   if rest.count() > 1 { return none }
   Section { patches: rest.list() + patches.reversed(), seams: seams.reversed() }
 }
 
 // Taking a patch off never stops another from coming off, so there's no need to backtrack. The
 // patch that's drawn latest comes off first, which keeps the sewing close to the order of the
-// drawing.
-pub fn peel_loose(sides: [List<Side>], piece: BitSet) -> Peeled {
+// drawing. `first` never comes off.
+pub fn peel_loose(sides: [List<Side>], piece: BitSet, first: PatchId? = none) -> Peeled {
   var rest = copy piece, finders = List.filled(sides.size, SeamFinder {})
   var loose = Heap.of(
     piece.list().filter(id => finders[id].only_seam(sides[id], piece) is not none),
@@ -49,7 +49,7 @@ pub fn peel_loose(sides: [List<Side>], piece: BitSet) -> Peeled {
   size = piece.count()
   while patches.size < size - 1 {
     id = loose.pop(is_later) else break
-    if not rest.remove(id) { continue }
+    if first == id or not rest.remove(id) { continue }
 
     seam = finders[id].only_seam(sides[id], rest) else panic("a loose patch stays loose")
     patches.push(id)

@@ -1,7 +1,9 @@
 import ./fixtures { four_patch, patches_of, segment }
+import ./model { Model }
+import ./samples { Sample }
 
-fn peel_whole(block: Block) -> Section? {
-  peel(sides_by_patch(block), BitSet().complement(block.patches.size))
+fn peel_whole(block: Block, first: PatchId? = none) -> Section? {
+  peel(sides_by_patch(block), BitSet().complement(block.patches.size), first)
 }
 
 test "a single patch needs no seam" {
@@ -27,4 +29,27 @@ test "a four-patch can't be peeled, but one of its rows can" {
   expect peel_whole(four_patch()) is none
   expect peel(sides_by_patch(four_patch()), BitSet.of([2, 3]))
     == Section { patches: [2, 3], seams: [segment(1, 2, 1, 1)] }
+}
+
+test "any strip can be first" {
+  strips = Block.new(3, 1, patches_of(["0,0 1,0 1,1 0,1", "1,0 2,0 2,1 1,1", "2,0 3,0 3,1 2,1"]))
+  expect peel_whole(strips, first: 0)?.patches == [0, 1, 2]
+  expect peel_whole(strips, first: 1)?.patches == [1, 0, 2]
+  expect peel_whole(strips, first: 2)
+    == Section { patches: [2, 1, 0], seams: [segment(2, 0, 2, 1), segment(1, 0, 1, 1)] }
+}
+
+test "a log that lies along two squares can't be first" {
+  block = Block.new(2, 2, patches_of(["0,1 2,1 2,2 0,2", "1,0 2,0 2,1 1,1", "0,0 1,0 1,1 0,1"]))
+  expect peel_whole(block, first: 0) is none
+  expect peel_whole(block, first: 2)?.patches == [2, 1, 0]
+}
+
+test "peeling down to any patch agrees with the model" (seed: u64) {
+  sample = Sample.new(seed, max_patches: 8)
+  var model = Model.new(sample, :every_subset)
+  whole = (1 << sample.outlines.size) - 1
+  for first in 0..sample.outlines.size {
+    expect peel_whole(sample.block(), first)?.patches == model.order_from(first, whole)
+  }
 }
