@@ -163,7 +163,7 @@ fn piece_name(start: Size, end: Size) -> Text {
 }
 
 // After Z come AA, AB and so on.
-fn letter_of(index: Size) -> Text {
+pub fn letter_of(index: Size) -> Text {
   claim result == letters(index)
 
   last = Char(u8(Int('A') + index % 26))
