@@ -1,4 +1,4 @@
-// quilt [FILE] [--html PAGE [--width INCHES] [--paper NAME]]
+// quilt [FILE] [--first PATCH]... [--html PAGE [--width INCHES] [--paper NAME]]
 //
 // Reads a drawing of a quilt block, and prints its foundation patterns and their sewing order.
 import cli
@@ -6,6 +6,7 @@ import io
 import system
 import ./drawing
 import ./pattern { Pattern }
+import ./renumbering { place_first }
 import ./report
 import ./search
 import ./sheet { Inches }
@@ -16,15 +17,20 @@ import ./trouble
 // input, has a line such as "block 4 4" and then a line such as "roof: 0,2 2,0 4,2" for each patch.
 data Options {
   file: cli.File?,
-  html: cli.File?,  // also save the patterns as a page to print at their true size
-  width: Inches?,   // the block's finished width on that page (default 6)
-  paper: Paper?,    // the paper to print that page on (default letter)
+  first: List<cli.AnyText>,  // make this patch number 1 in its section
+  html: cli.File?,           // also save the patterns as a page to print at their true size
+  width: Inches?,            // the block's finished width on that page (default 6)
+  paper: Paper?,             // the paper to print that page on (default letter)
 }
   where width is none or html is not none, "--width needs --html",
     paper is none or html is not none, "--paper needs --html"
 
 Options is cli.Cli {
-  file as "FILE", html as "--html PAGE", width as "--width INCHES", paper as "--paper NAME"
+  file as "FILE",
+  first as "--first PATCH",
+  html as "--html PAGE",
+  width as "--width INCHES",
+  paper as "--paper NAME"
 }
 
 const default_width: Inches = 6
@@ -87,7 +93,11 @@ fn run(options: Options) {
   input = io.reader_or_stdin(options.file?.path()).read_all() catch e { stop(:bad_input, "{e}") }
   block = drawing.parse(input) catch e { stop(:bad_input, e.message) }
   plan = search.find_plan(block) catch e { stop(:no_order, trouble.explain(block, e.tangles)) }
-  pattern = Pattern.new(block, plan)
+  renumbered = place_first(block, plan, options.first.map(name => name.text())) catch e {
+    stop(:bad_input, "--first \"{system.unquoted_line(e.name)}\": {e.reason.message()}")
+  }
+
+  pattern = Pattern.new(block, renumbered)
   var tilings = List<Tiling>()
   if options.html is some(html) {
     width = options.width else default_width
