@@ -33,6 +33,31 @@ pub spec fn needs_sections(block: Block) -> Bool {
   every section: Section { not is_sewable(block, [section], []) }
 }
 
+// If every other patch of a group meets the rest along more than one line, then only this one can
+// be the last of them to go on.
+pub fn must_be_last(block: Block, group: BitSet, patch: PatchId) -> Bool {
+  claim if result { is_never_first(block, group.list(), patch) } by {
+    if result { last_is_never_first(block, group.list(), patch) }
+  }
+
+  contacts = contacts_by_patch(block)
+  ids = group.list()
+  prove every id in ids {
+    if id < contacts.size and is_hemmed_in(contacts[id], group) { has_two_lines(block, ids, id) }
+  }
+
+  ids.any(id => id != patch) and ids.all(id => id == patch or is_hemmed_in(contacts[id], group))
+}
+
+// No order that sews all of the group on one paper begins with this patch.
+pub spec fn is_never_first(block: Block, group: [PatchId], patch: PatchId) -> Bool {
+  every section: Section {
+    if is_one_paper(block, section) and every id in group { section.patches.has(id) } {
+      section.patches[0] != patch
+    }
+  }
+}
+
 fn is_hemmed_in(contacts: [Contact], group: BitSet) -> Bool {
   claim if result {
     any first in contacts {

@@ -34,3 +34,11 @@ test "a patch that a line parts from a tangle isn't in it" {
   expect are_tangles(block, [BitSet.of([0, 1])])
   expect not are_tangles(block, [BitSet.of([0, 1, 2])])
 }
+
+test "a patch must be last only if no other can be" {
+  logs = Block.new(2, 2, patches_of(["0,1 2,1 2,2 0,2", "1,0 2,0 2,1 1,1", "0,0 1,0 1,1 0,1"]))
+  expect must_be_last(logs, BitSet.of([0, 1, 2]), 0)
+  expect not must_be_last(logs, BitSet.of([0, 1, 2]), each(1, 2))
+  expect not must_be_last(logs, BitSet.of([0, 1]), 0)
+  expect not must_be_last(logs, BitSet.of([0]), 0)
+}

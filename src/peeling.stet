@@ -40,6 +40,10 @@ pub fn peel(sides: [List<Side>], piece: BitSet, first: PatchId? = none) -> Secti
 // patch that's drawn latest comes off first, which keeps the sewing close to the order of the
 // drawing. `first` never comes off.
 pub fn peel_loose(sides: [List<Side>], piece: BitSet, first: PatchId? = none) -> Peeled {
+  claim every id: PatchId {
+    piece.has(id) == (result.rest.has(id) or result.patches.has(id))
+  }
+
   var rest = copy piece, finders = List.filled(sides.size, SeamFinder {})
   var loose = Heap.of(
     piece.list().filter(id => finders[id].only_seam(sides[id], piece) is not none),

@@ -1,10 +1,11 @@
 // Makes sections begin with the patches that the quilter names. This comes after the search, so
 // that it can't change how the block is divided.
 import bitset { BitSet }
-import ./block { Block }
+import ./block { Block, PatchId }
+import ./obstacles { is_never_first, must_be_last }
 import ./pattern { letter_of }
-import ./peeling { peel, sides_by_patch }
-import ./plan { Plan }
+import ./peeling { Side, peel, peel_loose, sides_by_patch }
+import ./plan { Plan, Section }
 
 pub data Refusal { name: Text, reason: Reason }
 
@@ -36,10 +37,22 @@ pub fn place_first(block: Block, take plan: Plan, names: [Text]) -> Plan {
       fail Refusal { name, reason: :taken(index, earlier) }
     }
 
-    sections[index] = peel(sides, BitSet.of(plan.sections[index].patches), first: id)
+    sections[index] = order_from(block, sides, plan.sections[index].patches, id)
       else fail Refusal { name, reason: :no_order(index) }
     chosen[index] = name
   }
 
   Plan.checked(block, sections, plan.joins) else panic("a renumbered section can't be sewn")
+}
+
+fn order_from(block: Block, sides: [List<Side>], patches: [PatchId], first: PatchId) -> Section? {
+  claim if result is none { is_never_first(block, patches, first) }
+
+  piece = BitSet.of(patches)
+  if peel(sides, piece, first) is some(section) { return section }
+  if not must_be_last(block, peel_loose(sides, piece, first).rest, first) {
+    panic("peeling gave up on a patch that may be able to go first")
+  }
+
+  none
 }

@@ -47,8 +47,24 @@ proof fn knot_needs_sections(block: Block, group: [PatchId]) {
   }
 }
 
+proof fn last_is_never_first(block: Block, group: [PatchId], patch: PatchId) {
+  require any id in group { id != patch }
+  require every id in group { id == patch or has_two_lines(block, group, id) }
+  claim is_never_first(block, group, patch)
+
+  prove every section: Section {
+    if is_one_paper(block, section) and section.patches[0] == patch {
+      any id in group { not section.patches.has(id) }
+    }
+  } by {
+    knot_is_on_no_paper(block, group, section, section.patches.size)
+  }
+}
+
+// The section's first patch can't be the group's last, so it needn't be hemmed in.
 proof fn knot_is_on_no_paper(block: Block, group: [PatchId], section: Section, count: Int) {
-  require group.size > 0, every id in group { has_two_lines(block, group, id) }
+  require any id in group { has_two_lines(block, group, id) }
+  require every id in group { id == section.patches[0] or has_two_lines(block, group, id) }
   require is_one_paper(block, section), 1 <= count <= section.patches.size
   claim any id in group { not section.patches[..count].has(id) }
 
