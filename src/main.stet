@@ -71,6 +71,17 @@ spec fn is_empty_or_page(contents: [u8]) -> Bool {
     )
 }
 
+spec fn puts_first(pattern: Pattern, names: [cli.AnyText]) -> Bool {
+  every name in names {
+    any section in pattern.sections {
+      section.patches.first() is some(patch)
+        and patch.name == name.text()
+        and patch.label == section.letter + "1"
+        and patch.seam is none
+    }
+  }
+}
+
 fn run(options: Options) {
   // A page is only saved for a block that has an order, and after looking for the drawing there.
   claim before io.save(_, _) { search.find_plan returned _ }
@@ -90,14 +101,30 @@ fn run(options: Options) {
       }
   }
 
+  // In any pattern that's printed or put on a page, each patch that's named is number 1.
+  claim before report.text(pattern, _) { puts_first(pattern, options.first) }
+  claim before sheet.page(pattern, _, _) { puts_first(pattern, options.first) }
+
+  // A `--first` that can't be used leaves nothing saved and nothing printed.
+  claim before io.save(_, _) { place_first returned _ }
+  claim before io.with_stdout(_) { place_first returned _ }
+
   input = io.reader_or_stdin(options.file?.path()).read_all() catch e { stop(:bad_input, "{e}") }
   block = drawing.parse(input) catch e { stop(:bad_input, e.message) }
   plan = search.find_plan(block) catch e { stop(:no_order, trouble.explain(block, e.tangles)) }
-  renumbered = place_first(block, plan, options.first.map(name => name.text())) catch e {
+  names = options.first.map(name => name.text())
+  renumbered = place_first(block, plan, names) catch e {
     stop(:bad_input, "--first \"{system.unquoted_line(e.name)}\": {e.reason.message()}")
   }
 
   pattern = Pattern.new(block, renumbered)
+  prove every at, name in options.first { names[at] == name.text() and names.has(name.text()) }
+  prove every index, section in renumbered.sections {
+    pattern.sections[index].patches[0].name == block.patches[section.patches[0]].name
+  }
+
+  prove every section in pattern.sections { section.patches[0].label == section.letter + "1" }
+  prove puts_first(pattern, options.first)
   var tilings = List<Tiling>()
   if options.html is some(html) {
     width = options.width else default_width

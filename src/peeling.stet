@@ -31,6 +31,10 @@ pub data Peeled { patches: List<PatchId>, seams: List<Segment>, rest: BitSet }
 
 // Returns none if the piece can't be sewn on one paper, beginning with `first` if that's given.
 pub fn peel(sides: [List<Side>], piece: BitSet, first: PatchId? = none) -> Section? {
+  claim if result is some(section) and first is some(id) and piece.has(id) {
+    section.patches[0] == id
+  }
+
   Peeled { patches, seams, rest } = peel_loose(sides, piece, first)
   if rest.count() > 1 { return none }
   Section { patches: rest.list() + patches.reversed(), seams: seams.reversed() }
@@ -43,6 +47,9 @@ pub fn peel_loose(sides: [List<Side>], piece: BitSet, first: PatchId? = none) ->
   claim every id: PatchId {
     piece.has(id) == (result.rest.has(id) or result.patches.has(id))
   }
+
+  claim result.patches.size == result.seams.size
+  claim if first is some(id) { not result.patches.has(id) }
 
   var rest = copy piece, finders = List.filled(sides.size, SeamFinder {})
   var loose = Heap.of(
