@@ -109,8 +109,6 @@ fn is_tied_together(block: Block, contacts: [List<Contact>], group: [PatchId]) -
   var reached = BitSet.of([first]), waiting: List<PatchId> = [first]
   var blockers = Map<Line, PatchId>()
   while waiting.pop() is some(id) {
-    invariant every each in waiting { reached.has(each) }
-
     for Contact { neighbor, segment } in contacts[id] {
       invariant are_all_tied(block, group, reached) and reached.has(id)
       invariant every each in waiting { reached.has(each) }

@@ -73,6 +73,7 @@ pub proof fn edge_stays_right(line: Segment, edge: Segment, spot: Spot) {
       spot.side(line),
     )
   } else {
+    // An upright edge takes its weights from the heights.
     weighted_mean(
       to.y * spot.parts - spot.y,
       first,
@@ -98,9 +99,9 @@ pub proof fn covered_spot(seam: Segment, edge: Segment, spot: Spot) {
 
   // Both ends of the edge are between the seam's, at the spot's scale too.
   scaled_between(seam.from.x, edge.from.x, seam.to.x, spot.parts)
-  scaled_between(seam.from.y, edge.from.y, seam.to.y, spot.parts)
+  scaled_between(seam.from.y, edge.from.y, seam.to.y, spot.parts)  // its start's height
   scaled_between(seam.from.x, edge.to.x, seam.to.x, spot.parts)
-  scaled_between(seam.from.y, edge.to.y, seam.to.y, spot.parts)
+  scaled_between(seam.from.y, edge.to.y, seam.to.y, spot.parts)  // its end's height
   edge_stays_right(seam.reversed(), edge, spot)
 }
 
@@ -143,7 +144,10 @@ pub proof fn crossings_add_up(from: Point, middle: Point, to: Point, spot: Spot)
   claim spot.crossing(Segment { from, to: middle }) + spot.crossing(Segment { from: middle, to })
     == spot.crossing(Segment { from, to })
 
+  // The middle point may be before the edge, so that the first part runs backward.
   crossing_reverses(Segment { from, to: middle }, spot)
+
+  // Or it may be past the edge, so that the second part does.
   crossing_reverses(Segment { from: middle, to }, spot)
 
   // Two of the three points are on the same side of the spot's level.
@@ -250,7 +254,7 @@ pub proof fn still_opposite(line: Segment, part: Segment, left: Point, right: Po
 
   // The two segments measure the same distances, in different units.
   sides_in_proportion(line, part, left)
-  sides_in_proportion(line, part, right)
+  sides_in_proportion(line, part, right)  // The units are the same on both sides.
   is_upright = line.from.x == line.to.x
   scaled_signs_differ(
     if is_upright { line.to.y - line.from.y } else { line.to.x - line.from.x },

@@ -50,7 +50,7 @@ proof fn outline_keeps_its_side(line: Segment, polygon: Polygon, spot: Spot) {
   if polygon.is_right_of(line) { geometry.edge_stays_right(line, edge, spot) }
   if polygon.is_left_of(line) {
     geometry.either_way(line, Spot.at(edge.from))
-    geometry.either_way(line, Spot.at(edge.to))
+    geometry.either_way(line, Spot.at(edge.to))  // So both ends are right of the reversed line.
     geometry.edge_stays_right(line.reversed(), edge, spot)
   }
 }

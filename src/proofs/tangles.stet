@@ -66,8 +66,9 @@ proof fn tangle_is_on_no_paper(block: Block, group: [PatchId], section: Section,
   if count == 1 { return }
   tangle_is_on_no_paper(block, group, section, count - 1)
 
-  // The last seam can't part the tangle, so it was all there before that patch.
   sewn = section.patches[..count - 1]
+
+  // The last seam can't part the tangle, so it was all there before that patch.
   seam_keeps_tangle_whole(
     block,
     group,
