@@ -4,14 +4,18 @@
 import cli
 import io
 import system
+import ./block { Block }
 import ./drawing
 import ./pattern { Pattern }
-import ./renumbering { place_first }
+import ./plan { Plan }
+import ./renumbering { are_first, place_first }
 import ./report
 import ./search
 import ./sheet { Inches }
 import ./tiling { Paper, Tiling, max_sheets }
 import ./trouble
+
+part proofs/main
 
 // Finds an order for sewing a quilt block with one straight seam at a time. FILE, or standard
 // input, has a line such as "block 4 4" and then a line such as "roof: 0,2 2,0 4,2" for each patch.
@@ -118,13 +122,7 @@ fn run(options: Options) {
   }
 
   pattern = Pattern.new(block, renumbered)
-  prove every at, name in options.first { names[at] == name.text() and names.has(name.text()) }
-  prove every index, section in renumbered.sections {
-    pattern.sections[index].patches[0].name == block.patches[section.patches[0]].name
-  }
-
-  prove every section in pattern.sections { section.patches[0].label == section.letter + "1" }
-  prove puts_first(pattern, options.first)
+  proof pattern_shows_firsts(block, renumbered, pattern, options.first, names)
   var tilings = List<Tiling>()
   if options.html is some(html) {
     width = options.width else default_width

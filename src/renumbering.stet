@@ -24,11 +24,7 @@ pub fn Reason.message(self) -> Text {
 // Fails at the earliest name that can't be used.
 pub fn place_first(block: Block, plan: Plan, names: [Text]) -> Plan {
   // Each patch that's named is number 1 in its section.
-  claim if succeeds {
-    every name in names {
-      any section in result.sections { is_named(block, section.patches[0], name) }
-    }
-  }
+  claim if succeeds { are_first(block, result, names) }
 
   // Each section keeps its place and its patches, and the joins are the same.
   claim if succeeds {
@@ -50,6 +46,7 @@ pub fn place_first(block: Block, plan: Plan, names: [Text]) -> Plan {
     is_sewable(block, result.sections, result.joins)
   }
 
+  // A name is only refused for a reason that holds.
   claim if fails Refusal { name, reason } {
     names.has(name) and is_true(reason, block, plan, names, name)
   }
@@ -85,6 +82,12 @@ pub fn place_first(block: Block, plan: Plan, names: [Text]) -> Plan {
   }
 
   Plan.checked(block, sections, plan.joins) else panic("a renumbered section can't be sewn")
+}
+
+pub spec fn are_first(block: Block, plan: Plan, names: [Text]) -> Bool {
+  every name in names {
+    any section in plan.sections { is_named(block, section.patches[0], name) }
+  }
 }
 
 spec fn is_named(block: Block, id: PatchId, name: [u8]) -> Bool {
