@@ -27,6 +27,14 @@ awk "$square"' BEGIN {
 "$PROGRAM" cabin > out
 [ "$(head -n 1 out)" = 'Block 2500 by 2500: 4,997 patches in 1 section.' ]
 
+# Its innermost log can go first, and the next one can't.
+"$PROGRAM" cabin --first p0 > out
+grep -q '^A1  *p0  *(place first)' out
+code=0
+"$PROGRAM" cabin --first p1 2> err || code=$?
+[ "$code" = 2 ]
+grep -q "\"p1\": section A can't be sewn" err
+
 # Every log is too thin for its label, and the picture outgrows 100 sheets to hold them all.
 code=0
 "$PROGRAM" cabin --html page 2> err || code=$?
@@ -45,6 +53,11 @@ awk "$square"' BEGIN {
   for (x = 0; x < 2; x++) for (y = 0; y < 2; y++) box(x, y, x + 1, y + 1)
 }' | cat logs - > nest
 expect_summary nest 'Block 2500 by 2500: 5,000 patches in 4,997 sections.'
+
+# Naming the patch that's already first in every one of them changes nothing.
+"$PROGRAM" nest $(awk '/\(place first\)/ { print "--first", $2 }' out) --html named > again
+cmp out again
+cmp page named
 
 # With an inside corner there, just the two patches at the center are named.
 { cat logs; echo 'ell: 0,0 2,0 2,1 1,1 1,2 0,2'; echo 'inset: 1,1 2,1 2,2 1,2'; } > stuck

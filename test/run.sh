@@ -23,6 +23,11 @@ printf 'block 2 1\nleft: 0,0 1,0 1,1 0,1\nright: 1,0 2,0 2,1 1,1\n' > strips
 expect_exit 0 "$PROGRAM" strips
 expect_text out '2 patches in 1 section'
 
+# The drawing may still be read when a name with a dash comes before it.
+sed 's/^right/-right/' strips > dashed
+expect_exit 0 "$PROGRAM" --first -right dashed
+expect_text out 'A1  -right  (place first)'
+
 printf 'block 2 2\nell: 0,0 2,0 2,1 1,1 1,2 0,2\ninset: 1,1 2,1 2,2 1,2\n' > inset
 expect_exit 1 "$PROGRAM" < inset
 expect_text err '"ell", "inset"'
