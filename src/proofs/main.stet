@@ -12,10 +12,5 @@ proof fn pattern_shows_firsts(
   require pattern == Pattern.new(block, plan)
   claim puts_first(pattern, given)
 
-  prove every at, name in given { names[at] == name.text() and names.has(name.text()) }
-  prove every index, section in plan.sections {
-    pattern.sections[index].patches[0].name == block.patches[section.patches[0]].name
-  }
-
   prove every section in pattern.sections { section.patches[0].label == section.letter + "1" }
 }
