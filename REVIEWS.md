@@ -47,3 +47,51 @@ NOTES.md or README.md allows each of these, but they could hurt a quilter.
    is 0.006 inches wide at the default width, and is hidden by its 0.01-inch sewing lines. A
    6-inch log cabin with logs on two sides has 4 pairs of crossing pointers at 99 patches, and 4,686
    at 299.
+
+## 2027-01-08, a second look at the same code
+
+**No bug was found.** This review looked where the one above didn't.
+
+### What was tried, on the built program
+- The fewest sections in larger blocks: 510 grids of traditional units, of up to 960 patches, against
+  an exact model written for this review. 74 got more sections than they need. See 4 below.
+- 10,000 crazy blocks, diagonal bands, fans and grids on all five papers, half of them at widths
+  close to needing another sheet. About 6,400 pages had a divided section. No sheet missed a patch,
+  allowance, label or pointer, neighbors shared two crosses, and the crosses joined all of a section's
+  sheets. Every label was whole on some sheet, and clear of the crosses and the other labels.
+- 6,000 blocks of merged triangles, whose patches may have inside corners. 2,253 had no order. Their
+  groups, inside corners, patches to split and enlargements all agreed with a model.
+- 30,000 random outlines on a small grid, where many touch or double back on themselves. Just the
+  bad ones were refused as outlines.
+- The sketches of 4,000 blocks. Every number stood in its own patch.
+- Every Unicode character that a name may have, through the table, the page and `--first`. All came
+  back unchanged. Marks that set the direction of text are refused, like control characters.
+- Saves that were killed, hit a limit on file size, or ran four at once. Each left a whole page.
+  `--html` onto a hard link, `/dev/fd/3`, `/dev/stdin`, and a file made while the drawing was still
+  being read. None of those was overwritten.
+- Odd widths, paths and encodings, repeated options, and a full or closed standard output.
+- 17 shuffled blocks of 2,000 to 40,000 patches. Those of up to about 10,000 took at most 11 seconds,
+  and the slowest of all took 47.
+
+There was still no browser or printer, so the labels' widths were estimated.
+
+### For the owner to decide
+README.md or an earlier ticket allows each of these. The three above are still open.
+
+4. **A plain repeating design can get half again as many sections as it needs, with no warning.**
+   README.md only says that of "a very intricate block". This border of 342 patches gets 116
+   sections, in 0.2 seconds. Each of its 38 rows, given to quilt alone, gets 2, so 76 would do.
+
+       awk 'function p(s,  c, n, i) { n = split(s, c, /[ ,]/); printf "p%d:", count++
+           for (i = 1; i < n; i += 2) printf " %d,%d", x + c[i], y + c[i + 1]; print "" }
+         BEGIN { print "block 4 76"; for (y = 0; y < 76; y += 4) for (x = 0; x < 4; x += 2) {
+           p("0,0 1,0 1,1 0,1"); p("1,0 2,0 2,1 1,1"); p("0,1 1,1 1,2 0,2"); p("1,1 2,1 2,2 1,2")
+           p("1,2 2,3 1,4 0,3"); p("0,2 1,2 0,3"); p("1,2 2,2 2,3"); p("2,3 2,4 1,4")
+           p("0,3 1,4 0,4") } }' | tmp/main | head -n 1
+
+   The smallest case seen has 180 patches: a checkerboard of plain squares and hourglasses, 6 across
+   by 12 down, gets 38 sections where the model finds 36.
+5. **The front view's labels can be too small to read, whatever the width.** That picture is always
+   3 inches on its longer side. With 6 by 6 square-in-a-square units (180 patches) at `--width 12`,
+   its smallest labels are 3.5 points, and with 10 by 10 they're 2.1. The page's joining order names
+   no seams, so the front view is all that it has to show where each section goes.
