@@ -4,6 +4,7 @@ import server/scenarios {
   CommandResult, read_file, read_file_bytes, run_command, start_command, write_file,
 }
 import ./printout { Picture, Place, Printout }
+import ./units { draw_units }
 
 const goose: Str = embed "../examples/goose.txt"
 const halves: Str = embed "../examples/halves.txt"
@@ -17,6 +18,7 @@ const right_sky_pattern: Str = embed "../test/goose-right-sky.out"
 const roof_pattern: Str = embed "../test/house-roof.out"
 const two_firsts_pattern: Str = embed "../test/house-two-firsts.out"
 const cheek_pattern: Str = embed "../test/whiskers-cheek.out"
+const level_diamonds_pattern: Str = embed "../test/level-diamonds.out"
 
 fn with_tool(scene: fn()) {
   scenarios.run(main, autostart: false, files: [("goose", goose), ("house", house)], scene)
@@ -426,5 +428,24 @@ test "a bad --first comes before too many sheets or a refusal to overwrite" with
     expect run_command("--first Goose --html {each("page --width 200", "goose", "house")}", goose)
       == bad_first("Goose", no_such_patch)
     expect read_file("page") is none and read_file("goose") == goose and read_file("house") == house
+  })
+}
+
+// Returns the page that's saved along with this output, and with no warning.
+fn saved_page(input: Str, options: Str, stdout: Str) -> Printout {
+  expect run_command("--html page {options}", input) == CommandResult { stdout }
+  Printout.new(read_file("page") else panic("it was saved"))
+}
+
+fn size_of(picture: Picture) -> Text {
+  "{picture.width.to_fixed(2)} by {picture.height.to_fixed(2)}"
+}
+
+test "a level border's front view is as wide as the paper, with all its labels" with scenarios {
+  border = draw_units(10, 1, (_, _) => :diamond)
+  with_tool(() => {
+    front = saved_page(border, "--width 20", level_diamonds_pattern).pictures[0]
+    expect front.labels.count(label => label.size * 72.0 >= 6.0) == 50
+    expect size_of(front) == "7.25 by 1.23"
   })
 }
