@@ -1,8 +1,11 @@
 import ./block { Block, Length }
 import ./drawing
+import ./pattern { letter_of }
+import ./plan { Plan }
 import ./printout { Label, Picture, Place, Printout, Shape, is_near, tolerance_at, whole_pictures }
 import ./samples { slashed_block }
 import ./search { find_plan }
+import ./units { draw_units }
 
 fn page_for(text: Str, finished_width: Inches, paper: Paper = :letter) -> Text {
   block = drawing.parse(text)
@@ -90,15 +93,19 @@ fn follows(shape: Shape, outline: [Place]) -> Bool {
   }
 }
 
-// The outline is convex, and may go round either way.
-fn is_within(place: Place, outline: [Place]) -> Bool {
-  distances = List.filled_by(outline.size, index => {
+// The sign of each distance says which side of that line the place is on.
+fn side_distances(place: Place, outline: [Place]) -> List<F64> {
+  List.filled_by(outline.size, index => {
     from = outline[index]
     to = outline[(index + 1) % outline.size]
     ((to.x - from.x) * (place.y - from.y) - (to.y - from.y) * (place.x - from.x))
       / (to.x - from.x).hypot(to.y - from.y)
   })
+}
 
+// The outline is convex, and may go round either way.
+fn is_within(place: Place, outline: [Place]) -> Bool {
+  distances = side_distances(place, outline)
   tolerance = tolerance_at(outline.sum(corner => corner.x + corner.y))
   distances.all(distance => distance >= -tolerance)
     or distances.all(distance => distance <= tolerance)
@@ -122,10 +129,14 @@ fn expect_patches(picture: Picture, outlines: [List<Place>], labels: [Text]) {
   }
 }
 
-// This holds for the front view, and for a section with no pointers. labels.tests has the others.
+// This holds for a section with no pointers. labels.tests has the others.
 fn expect_labels_inside(picture: Picture, outlines: [List<Place>]) {
   for index, label in picture.labels { expect fits_in(label, outlines[index]) }
 
+  expect_usual_margins(picture, outlines)
+}
+
+fn expect_usual_margins(picture: Picture, outlines: [List<Place>]) {
   expect picture.top_left == Place { x: 0.0, y: 0.0 }
   corners = outlines.flat_map(outline => outline)
   expect corners.map(corner => corner.x).max() is some(right)
@@ -147,6 +158,84 @@ fn expect_allowances(picture: Picture, outlines: [List<Place>]) {
       expect y >= 0.25 and y + 0.25 <= picture.height + tolerance_at(y)
     }
   }
+}
+
+// A label's size goes by how far the middle of its patch is from the nearest side.
+fn label_size(text: Str, outline: [Place]) -> F64 {
+  middle = Place {
+    x: outline.sum(corner => corner.x) / F64(outline.size),
+    y: outline.sum(corner => corner.y) / F64(outline.size),
+  }
+
+  room =
+    side_distances(middle, outline).map(distance => distance.abs()).min() else panic("it has sides")
+  min(2.5 * room / F64(text.size), 0.16)
+}
+
+// A page gives a size to a ten-thousandth of an inch.
+fn is_legible(size: F64) -> Bool { (size * 10_000.0).round() / 10_000.0 * 72.0 >= 6.0 }
+
+// A patch on the front view, with the label that it would have, however small.
+data FrontPatch { section: Int, outline: List<Place>, label: Text, size: F64 }
+
+fn front_patches(block: Block, plan: Plan, scale: F64) -> List<FrontPatch> {
+  all_ids = List.filled_by(block.patches.size, id => Size(id))
+  outlines = outlines_on_paper(block, all_ids, scale, is_mirrored: false)
+  var patches = List<FrontPatch>()
+  for index, section in plan.sections {
+    for at, id in section.patches {
+      label = "{letter_of(index)}{at + 1}"
+      size = label_size(label, outlines[id])
+      patches.push(FrontPatch { section: index, outline: outlines[id], label, size })
+    }
+  }
+
+  patches
+}
+
+fn line_for(letter: Str, block: Block, ids: [Size]) -> Text {
+  corners = ids.flat_map(id => block.patches[id].outline.corners)
+  across = corners.map(corner => corner.x).sorted()
+  down = corners.map(corner => corner.y).sorted()
+  last = corners.size - 1
+  "Section {letter} is too small to label here. "
+    + "It lies between {across[0]},{down[0]} and {across[last]},{down[last]} in your drawing."
+}
+
+fn expect_front_view(printout: Printout, block: Block, plan: Plan, paper: Paper) {
+  picture = printout.pictures[0]
+  expect picture.labels.all(label => label.size * 72.0 >= 6.0)
+
+  // It's three inches along its longer side, unless a label would be too small.
+  usual_scale = 3.0 / F64(max(block.width, block.height))
+  large_scale = min(
+    (F64(paper.width) / 10_000.0 - 2.0 * blank_edge) / F64(block.width),
+    (F64(paper.height) / 10_000.0 - 2.0 - 2.0 * blank_edge) / F64(block.height),
+  )
+  is_enlarged = front_patches(block, plan, usual_scale).any(patch => not is_legible(patch.size))
+  expect picture.caption.any(line => line.contains("isn't for sewing on")) == is_enlarged
+  expect not picture.is_turned
+
+  patches = front_patches(block, plan, if is_enlarged { large_scale } else { usual_scale })
+  outlines = patches.map(patch => patch.outline)
+  labeled = patches.filter(patch => is_legible(patch.size))
+  expect picture.shapes.size == block.patches.size
+  expect_patches(picture, outlines, labeled.map(patch => patch.label))
+  expect_usual_margins(picture, outlines)
+  for index, label in picture.labels {
+    expect fits_in(label, labeled[index].outline) and is_near(label.size, labeled[index].size)
+  }
+
+  // A section has a line just if it has no label. One more paragraph comes before the next picture.
+  var lines = List<Text>()
+  for index, section in plan.sections {
+    if labeled.all(patch => patch.section != index) {
+      lines.push(line_for(letter_of(index), block, section.patches))
+    }
+  }
+
+  below = printout.pictures[1].caption
+  expect below[..below.size - 1] == lines
 }
 
 // tiling.tests shows that a page's sheets are cut from these pictures, and when it's refused.
@@ -179,14 +268,7 @@ fn expect_true_page(block: Block, finished_width: Inches) {
     expect printout.sheets_of(section.letter)[0].caption.has(orders[index])
   }
 
-  // The front view is three inches along its longer side.
-  all_ids = plan.sections.flat_map(section => section.patches)
-  front_scale = 3.0 / F64(max(block.width, block.height))
-  front = outlines_on_paper(block, all_ids, front_scale, is_mirrored: false)
-  expect printout.pictures[0].shapes.size == block.patches.size
-  expect_patches(printout.pictures[0], front, all_labels)
-  expect_labels_inside(printout.pictures[0], front)
-
+  expect_front_view(printout, block, plan, :letter)
   expect printout.steps == pattern.joins.map(join => "Sew {join.first} to {join.second}.")
 }
 
@@ -205,6 +287,28 @@ test "any block's page measures true" (
   finished_width: Inches,
 ) {
   expect_true_page(slashed_block(width, height, seed), finished_width)
+}
+
+fn expect_findable_sections(block: Block, paper: Paper) {
+  plan = find_plan(block)
+  saved = page(Pattern.new(block, plan), 0.001, paper) catch TooManySheets(_) { return }
+  expect_front_view(Printout.new(saved.html.text()), block, plan, paper)
+}
+
+test "every section can be found on any block's front view" (
+  width: Length,
+  height: Length,
+  seed: u64,
+  paper: Paper,
+) {
+  expect_findable_sections(slashed_block(width, height, seed), paper)
+}
+
+// These have all their labels, some or none, and the longer ones have sections after Z.
+test "every section can be found on a border's front view" {
+  (columns, rows) = each((1, 1), (4, 4), (30, 1), (1, 30), (1, 120))
+  border = drawing.parse(draw_units(columns, rows, (_, _) => :diamond))
+  expect_findable_sections(border, each(Paper.all))
 }
 
 test "a width of exactly 1 is an inch, and any other is inches" {
