@@ -26,6 +26,8 @@
 14. In any pattern that I get, each patch that I named with `--first` is number 1 in its section.
 15. A section in which I named no patch is just as it would be without `--first`.
 16. `--first` never changes a section's letter, which patches it has, or the joining order.
+17. On every page, I can find each section's place in the block, by a label that I can read or by a
+    line under the front view.
 
 ## Other rules
 - A block is a rectangle, and its corners are whole numbers. A design that needs half squares is
@@ -79,3 +81,7 @@
   or divided.
 - A pointer is straight, and never runs through a moved label. Where it can, it also avoids other
   labels and dots first, then other pointers, and then lying along a seam.
+- A label's size is printed to a ten-thousandth of an inch, and that's what has to be 6 points.
+- Only an enlarged front view says that it isn't for sewing on, in a line just above it.
+- A longer label needs more room, so the numbers that `--first` gives can change which labels the
+  front view has, and whether it's enlarged.

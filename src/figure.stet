@@ -13,6 +13,7 @@ pub const inch = 100.0
 const seam_allowance = 25.0
 const margin = 28.0
 const overview_size = 300.0
+const heading_height = 200.0  // what an enlarged front view leaves for the text above it
 
 // An allowance that reaches no farther than this onto a sheet only touches its edge.
 const hairline = 1.0e-6
@@ -28,18 +29,37 @@ pub type Figure { left: F64, top: F64, width: F64, height: F64, shapes: List<Htm
 // A section's picture, before it's drawn.
 pub type Foundation { edges: Rectangle, outlines: List<Outline>, labels: List<PlacedLabel> }
 
-pub fn overview(pattern: Pattern) -> Figure {
-  scale = overview_size / F64(max(pattern.width, pattern.height))
-  view = View { origin: Point { x: pattern.width, y: 0 }, across: -scale, down: scale }
-  var shapes = List<Html>()
-  for index, section in pattern.sections {
-    for patch in section.patches {
-      shapes.push(patch_part(view.outline(patch), tints[index % tints.size]))
-      shapes.push(label_part(view.target(patch).label_inside()))
-    }
+// The front view, and the indexes of the sections that have no label on it, in order.
+pub data Overview { figure: Figure, is_enlarged: Bool, unlabeled: List<Size> }
+
+pub fn overview(pattern: Pattern, paper: Paper) -> Overview {
+  usual = View.from_front(pattern, overview_size, overview_size)
+  is_enlarged =
+    pattern.sections.any(section => section.patches.any(patch => usual.target(patch).is_thin()))
+  view = if is_enlarged {
+    width = hundredths(paper.width) - 2.0 * margin
+    View.from_front(pattern, width, hundredths(paper.height) - heading_height - 2.0 * margin)
+  } else {
+    usual
   }
 
-  Figure.new(with_margins(F64(pattern.width) * scale, F64(pattern.height) * scale), shapes)
+  var shapes = List<Html>(), unlabeled = List<Size>()
+  for index, section in pattern.sections {
+    var has_label = false
+    for patch in section.patches {
+      shapes.push(patch_part(view.outline(patch), tints[index % tints.size]))
+      target = view.target(patch)
+      if not target.is_thin() {
+        shapes.push(label_part(target.label_inside()))
+        has_label = true
+      }
+    }
+
+    if not has_label { unlabeled.push(index) }
+  }
+
+  edges = with_margins(F64(pattern.width) * view.down, F64(pattern.height) * view.down)
+  Overview { figure: Figure.new(edges, shapes), is_enlarged, unlabeled }
 }
 
 pub fn Foundation.new(section: PatternSection, scale: F64) -> Foundation {
@@ -207,6 +227,12 @@ fn cross_part(center: Position) -> Html {
   level = "M {(x - arm).to_fixed(2)} {y.to_fixed(2)} h {2.0 * arm}"
   upright = "M {x.to_fixed(2)} {(y - arm).to_fixed(2)} v {2.0 * arm}"
   "<path class=\"cross\" d=\"{level} {upright}\" fill=\"none\" stroke=\"#06c\"/>\n"
+}
+
+// Shows the whole block as it was drawn, as large as fits this width and height.
+fn View.from_front(pattern: Pattern, width: F64, height: F64) -> View {
+  scale = min(width / F64(pattern.width), height / F64(pattern.height))
+  View { origin: Point { x: pattern.width, y: 0 }, across: -scale, down: scale }
 }
 
 fn View.place(self, point: Point) -> Position {

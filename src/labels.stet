@@ -151,7 +151,8 @@ fn runs_along(line: Stroke, side: Stroke) -> Bool {
       or side.distance_to(line.to) < clearance)
 }
 
-fn Target.is_thin(self) -> Bool { @size_inside() < min_size }
+// A thin patch has no room for a label that's legible.
+pub fn Target.is_thin(self) -> Bool { @size_inside() < min_size }
 
 fn Target.size_inside(self) -> F64 { min(@room.radius * 2.5 / F64(@text.size), max_size) }
 

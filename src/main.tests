@@ -6,6 +6,7 @@ import server/scenarios {
 import ./printout { Picture, Place, Printout }
 import ./units { draw_units }
 
+const beach: Str = embed "../examples/beach.txt"
 const goose: Str = embed "../examples/goose.txt"
 const halves: Str = embed "../examples/halves.txt"
 const house: Str = embed "../examples/house.txt"
@@ -19,6 +20,8 @@ const roof_pattern: Str = embed "../test/house-roof.out"
 const two_firsts_pattern: Str = embed "../test/house-two-firsts.out"
 const cheek_pattern: Str = embed "../test/whiskers-cheek.out"
 const level_diamonds_pattern: Str = embed "../test/level-diamonds.out"
+const upright_diamonds_pattern: Str = embed "../test/upright-diamonds.out"
+const beach_pattern: Str = embed "../test/beach.out"
 
 fn with_tool(scene: fn()) {
   scenarios.run(main, autostart: false, files: [("goose", goose), ("house", house)], scene)
@@ -447,5 +450,43 @@ test "a level border's front view is as wide as the paper, with all its labels" 
     front = saved_page(border, "--width 20", level_diamonds_pattern).pictures[0]
     expect front.labels.count(label => label.size * 72.0 >= 6.0) == 50
     expect size_of(front) == "7.25 by 1.23"
+  })
+}
+
+test "an upright border's front view leaves two inches of the paper's height" with scenarios {
+  border = draw_units(1, 10, (_, _) => :diamond)
+  with_tool(() => {
+    front = saved_page(border, "--width 2 --paper legal", upright_diamonds_pattern).pictures[0]
+    expect size_of(front) == "1.60 by 11.00" and front.labels.size == 50
+    expect front.caption.last() == "This picture isn't for sewing on."
+  })
+}
+
+fn lines_under_front(page: Printout) -> List<Text> {
+  page.pictures[1].caption.filter(line => line.starts_with("Section"))
+}
+
+test "the front view leaves out the whiskers' labels, and needs no line for them" with scenarios {
+  with_tool(() => {
+    page = saved_page(whiskers, "--width 4", whiskers_pattern)
+    expect page.pictures[0].width == 7.25 and lines_under_front(page).is_empty()
+    expect page.pictures[0].labels.map(label => label.text) == ["A1", "A3", "A5"]
+  })
+}
+
+test "a line under the front view places a section that has no label" with scenarios {
+  with_tool(() => {
+    page = saved_page(beach, "", beach_pattern)
+    expect size_of(page.pictures[0]) == "7.25 by 7.25"
+    expect page.pictures[0].labels.map(label => label.text) == ["A1", "A2", "B1", "B2", "D1", "D2"]
+    expect lines_under_front(page)
+      == ["Section C is too small to label here. It lies between 30,60 and 120,61 in your drawing."]
+  })
+}
+
+test "the house's front view can be read, so it isn't enlarged" with scenarios {
+  with_tool(() => {
+    front = saved_page(house, "--paper a3", house_pattern).pictures[0]
+    expect size_of(front) == "3.56 by 3.56" and front.labels.size == 15 and front.caption.size == 1
   })
 }

@@ -62,6 +62,12 @@ pub fn PatternSection.bounds(self) -> (Point, Point) {
   (low, high)
 }
 
+// The same rectangle, where it is in the drawing of a block that's this wide.
+pub fn PatternSection.unmirrored_bounds(self, width: Length) -> (Point, Point) {
+  (low, high) = @bounds()
+  (Point { x: width - high.x, y: low.y }, Point { x: width - low.x, y: high.y })
+}
+
 spec fn shows_section(drawn: PatternSection, block: Block, section: Section) -> Bool {
   drawn.patches.size == section.patches.size
     and is_numbered(drawn)

@@ -55,7 +55,7 @@ pub fn page(pattern: Pattern, finished_width: Inches, paper: Paper) -> Page {
     </style>
     <h1>Foundation pattern</h1>
     <p>{report.summary(pattern)} It finishes {finished_width.text().without_trailing_zeros()} {unit} wide, and looks like this from the front.</p>
-    {overview(pattern).svg()}
+    {front_part(pattern, paper)}
     <p>The patterns are mirrored: put the fabric on the unprinted side, and sew on the lines.
     The gray band is a quarter-inch seam allowance. Load {paper.title} paper. Print at 100%, and check that this bar is one inch long.</p>
     <svg xmlns="http://www.w3.org/2000/svg" width="1in" height="0.1in" viewBox="0 0 10 1"><rect width="10" height="1"/></svg>
@@ -71,6 +71,20 @@ table size_style(paper: Paper) -> Html {
   :legal   => "<style>@page \{ size: legal }</style>"
   :tabloid => "<style>@page \{ size: 11in 17in }</style>"
   :a3      => "<style>@page \{ size: A3 }</style>"
+}
+
+fn front_part(pattern: Pattern, paper: Paper) -> Html {
+  front = overview(pattern, paper)
+  note: Html = if front.is_enlarged { "<p>This picture isn't for sewing on.</p>\n" } else { "" }
+  var lines = List<Html>()
+  for index in front.unlabeled {
+    section = pattern.sections[index]
+    (top_left, bottom_right) = section.unmirrored_bounds(pattern.width)
+    place = "It lies between {top_left} and {bottom_right} in your drawing."
+    lines.push("\n<p>Section {section.letter} is too small to label here. {place}</p>")
+  }
+
+  "{note}{front.figure.svg()}{lines}"
 }
 
 fn section_part(section: PatternSection, tiling: Tiling, figures: [Figure]) -> Html {
