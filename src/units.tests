@@ -1,12 +1,14 @@
 // Draws blocks that are grids of traditional units, each two squares by two.
 import ./fixtures { points }
 
-pub type Unit = plain | diamond
+pub type Unit = plain | diamond | four_patch | hourglass
 
 fn Unit.outlines(self) -> List<Str> {
   match self {
     :plain => ["0,0 2,0 2,2 0,2"]
     :diamond => ["1,0 2,1 1,2 0,1", "0,0 1,0 0,1", "1,0 2,0 2,1", "2,1 2,2 1,2", "0,1 1,2 0,2"]
+    :four_patch => ["0,0 1,0 1,1 0,1", "1,0 2,0 2,1 1,1", "0,1 1,1 1,2 0,2", "1,1 2,1 2,2 1,2"]
+    :hourglass => ["0,0 2,0 1,1", "2,0 2,2 1,1", "2,2 0,2 1,1", "0,2 0,0 1,1"]
   }
 }
 
