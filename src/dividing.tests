@@ -41,5 +41,5 @@ test "the effort that's spent grows no faster than the square of the patches" (
   expect effort - divider.effort_left <= 2 * Int(effort) + 4 * count * count
 
   // Hurrying doesn't break up a row.
-  expect find_plan(block, effort).sections.size == if bricks == 1 { 1 } else { rows }
+  expect find_plan(block, effort).plan.sections.size == if bricks == 1 { 1 } else { rows }
 }

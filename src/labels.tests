@@ -14,7 +14,7 @@ const house: Str = embed "../examples/house.txt"
 const six_points = 6.0 / 72.0
 
 fn sections_of(block: Block, finished_width: Inches) -> List<Picture> {
-  whole_pictures(Pattern.new(block, find_plan(block)), finished_width)
+  whole_pictures(Pattern.new(block, find_plan(block).plan), finished_width)
 }
 
 // The label that a patch would have if it were shrunk to fit.

@@ -115,9 +115,9 @@ fn run(options: Options) {
 
   input = io.reader_or_stdin(options.file?.path()).read_all() catch e { stop(:bad_input, "{e}") }
   block = drawing.parse(input) catch e { stop(:bad_input, e.message) }
-  plan = search.find_plan(block) catch e { stop(:no_order, trouble.explain(block, e.tangles)) }
+  found = search.find_plan(block) catch e { stop(:no_order, trouble.explain(block, e.tangles)) }
   names = options.first.map(name => name.text())
-  renumbered = place_first(block, plan, names) catch e {
+  renumbered = place_first(block, found.plan, names) catch e {
     stop(:bad_input, "--first \"{system.unquoted_line(e.name)}\": {e.reason.message()}")
   }
 

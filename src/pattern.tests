@@ -18,7 +18,7 @@ test piece_name {
 test "patches, seams and joins are all mirrored" {
   outlines = ["0,0 1,0 1,1 0,1", "1,0 3,0 3,1 1,1", "0,1 1,1 1,4 0,4", "1,1 3,1 3,4 1,4"]
   block = Block.new(3, 4, patches_of(outlines))
-  pattern = Pattern.new(block, find_plan(block))
+  pattern = Pattern.new(block, find_plan(block).plan)
   expect pattern.sections[0].patches == [
     PatternPatch { label: "A1", name: "p0", corners: points("3,0 2,0 2,1 3,1"), seam: none },
     PatternPatch {

@@ -3,10 +3,10 @@ import ./block { Length }
 import ./fixtures { four_patch }
 import ./model { Model }
 import ./samples { Sample, slashed_block }
-import ./search { find_plan }
+import ./search { Found, find_plan }
 
 fn orders_of(block: Block, names: [Text]) -> List<List<Size>> {
-  place_first(block, find_plan(block), names).sections.map(section => section.patches)
+  place_first(block, find_plan(block).plan, names).sections.map(section => section.patches)
 }
 
 test "just the sections with a named patch are renumbered" {
@@ -24,7 +24,7 @@ test "a section takes one name, even if that patch was first already" {
 // could be first.
 fn compare_with_model(sample: Sample, seed: u64) -> List<Bool> {
   block = sample.block()
-  plan = find_plan(block) catch _ { return [] }
+  Found { plan, .. } = find_plan(block) catch _ { return [] }
   usual = plan.sections.map(section => section.patches)
   var model = Model.new(sample, :every_line), rng = random.new(seed)
   var outcomes = List<Bool>(), names = Map<Size, Text>(), together = copy usual
@@ -82,7 +82,7 @@ test "number 1 can stay first and number 2 can become first, at any size and slo
   seed: u64,
 ) {
   block = slashed_block(width, height, seed)
-  plan = find_plan(block)
+  plan = find_plan(block).plan
   for index, section in plan.sections {
     expect place_first(block, plan, [block.patches[section.patches[0]].name]) == plan
     second = section.patches.get(1) else continue

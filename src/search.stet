@@ -13,6 +13,9 @@ import ./plan { Join, Plan, Section, is_sewable, is_tangle }
 // order.
 pub data NoOrder { tangles: List<BitSet> }
 
+// `is_fewest` is true if the search is sure that no order has fewer sections.
+pub data Found { plan: Plan, is_fewest: Bool }
+
 type Search {
   divider: Divider,
   sections: List<Section> = [],
@@ -20,8 +23,8 @@ type Search {
   tangles: List<BitSet> = [],
 }
 
-pub fn find_plan(block: Block, effort: Int = default_effort) -> Plan {
-  claim if succeeds { is_sewable(block, result.sections, result.joins) }
+pub fn find_plan(block: Block, effort: Int = default_effort) -> Found {
+  claim if succeeds { is_sewable(block, result.plan.sections, result.plan.joins) }
 
   // There's only said to be no order if there is none, and no line divides a group that's named.
   claim if fails { has_no_order(block) }
@@ -30,7 +33,7 @@ pub fn find_plan(block: Block, effort: Int = default_effort) -> Plan {
   }
 
   // A block is only divided if it can't be sewn on one paper.
-  claim if succeeds and result.sections.size > 1 { needs_sections(block) }
+  claim if succeeds and result.plan.sections.size > 1 { needs_sections(block) }
 
   whole = BitSet().complement(block.patches.size)
   var search = Search { divider: Divider.new(sides_by_patch(block), effort) }
@@ -49,8 +52,9 @@ pub fn find_plan(block: Block, effort: Int = default_effort) -> Plan {
     panic("the search divided a block that may not need it")
   }
 
-  Plan.checked(block, search.sections, search.joins)
+  plan = Plan.checked(block, search.sections, search.joins)
     else panic("the search found an order that can't be sewn")
+  Found { plan, is_fewest: true }
 }
 
 // Adds the piece's sections, and the joins that put them together.

@@ -1,7 +1,12 @@
-import ./block { Length }
+import random
+import ./block { Length, Patch }
+import ./drawing
 import ./fixtures { four_patch, patches_of, pinwheel, segment }
+import ./geometry { Point }
 import ./model { Method, Model }
+import ./polygon { Polygon }
 import ./samples { Sample, slashed_block, with_strips }
+import ./units { Unit, draw_units }
 
 fn tangles_of(block: Block) -> List<List<Size>> {
   _ = find_plan(block) catch e { return e.tangles.map(tangle => tangle.list()) }
@@ -9,13 +14,13 @@ fn tangles_of(block: Block) -> List<List<Size>> {
 }
 
 test "a block that peels is one section" {
-  plan = find_plan(Block.new(4, 2, patches_of(["0,2 2,0 4,2", "0,0 2,0 0,2", "2,0 4,0 4,2"])))
+  plan = find_plan(Block.new(4, 2, patches_of(["0,2 2,0 4,2", "0,0 2,0 0,2", "2,0 4,0 4,2"]))).plan
   expect plan.sections.map(section => section.patches) == [[0, 1, 2]]
   expect plan.joins.is_empty()
 }
 
 test "a four-patch is two sections and one join" {
-  plan = find_plan(four_patch())
+  plan = find_plan(four_patch()).plan
   expect plan.sections.map(section => section.patches) == [[0, 2], [1, 3]]
   expect plan.joins == [Join { start: 0, middle: 1, end: 2, seam: segment(1, 2, 1, 0) }]
 }
@@ -43,7 +48,7 @@ fn compare_with_model(sample: Sample, method: Method) -> Int? {
   var model = Model.new(sample, method)
   expect tangles_of(block) == model.stuck_groups(whole)
 
-  plan = find_plan(block) catch _ {
+  Found { plan, .. } = find_plan(block) catch _ {
     expect model.fewest_sections(whole) is none
     return none
   }
@@ -52,7 +57,7 @@ fn compare_with_model(sample: Sample, method: Method) -> Int? {
   expect model.fewest_sections(whole) == plan.sections.size
 
   // With no effort to spare, an order is still found, and one section is still one.
-  expect (find_plan(block, effort: 0).sections.size == 1) == (plan.sections.size == 1)
+  expect (find_plan(block, effort: 0).plan.sections.size == 1) == (plan.sections.size == 1)
 
   for section in plan.sections {
     for index, seam in section.seams {
@@ -105,8 +110,85 @@ test "a search that runs out of effort settles for more sections" {
   blocks = List
     .filled_by(100, seed => Sample.large(u64(seed)).block())
     .filter(block => tangles_of(block).is_empty())
-  hasty = blocks.sum(block => find_plan(block, effort: 0).sections.size)
-  expect hasty > blocks.sum(block => find_plan(block).sections.size)
+  hasty = blocks.sum(block => find_plan(block, effort: 0).plan.sections.size)
+  expect hasty > blocks.sum(block => find_plan(block).plan.sections.size)
+}
+
+test "however early the search stops, it's only sure of the fewest sections if it has them" (
+  seed: u64,
+) {
+  sample = Sample.large(seed)
+  block = sample.block()
+  var model = Model.new(sample, :every_line)
+  fewest = model.fewest_sections((1 << block.patches.size) - 1) else return
+  for effort in [0, 100, 1_000, 10_000] {
+    found = find_plan(block, effort)
+    expect found.plan.sections.size == fewest or not found.is_fewest
+  }
+
+  expect find_plan(block).is_fewest
+}
+
+fn moved(patch: Patch, move: fn(Point) -> Point) -> Patch {
+  Patch { ..patch, outline: Polygon.new(patch.outline.corners.map(move)) }
+}
+
+// Its columns become its rows.
+fn flipped(block: Block) -> Block {
+  patches = block.patches.map(patch => moved(patch, at => Point { x: at.y, y: at.x }))
+  Block.new(block.height, block.width, patches)
+}
+
+fn lies_between(patch: Patch, top: Int, bottom: Int) -> Bool {
+  patch.outline.corners.all(at => top <= at.y <= bottom)
+}
+
+// Cuts the block along every level seam that runs right across it, and draws each row alone.
+fn rows_of(block: Block) -> List<Block> {
+  var rows = List<Block>(), top = 0
+  for y in 1..=block.height {
+    if block.patches.all(
+      patch => lies_between(patch, 0, y) or lies_between(patch, y, block.height)
+    ) {
+      patches = block.patches
+        .filter(patch => lies_between(patch, top, y))
+        .map(patch => moved(patch, at => Point { ..at, y: at.y - top }))
+      rows.push(Block.new(block.width, y - top, patches))
+      top = y
+    }
+  }
+
+  rows
+}
+
+fn expect_no_worse_than_rows_or_columns(block: Block, effort: Int) {
+  count = find_plan(block, effort).plan.sections.size
+  for parts in [rows_of(block), rows_of(flipped(block)).map(row => flipped(row))] {
+    if parts.all(part => part.patches.size <= 60) {
+      expect count <= parts.sum(part => find_plan(part, effort).plan.sections.size)
+    }
+  }
+}
+
+type UnitCount = Int where 1 <= it <= 14
+
+test "a grid of units gets no more sections than its rows or columns get alone" (
+  columns: UnitCount,
+  rows: UnitCount,
+  seed: u64,
+  effort: u16,
+) {
+  var rng = random.new(seed)
+  grid = drawing.parse(draw_units(columns, rows, (_, _) => Unit.all[rng.below(Unit.all.size)]))
+  var patches = copy grid.patches
+  rng.shuffle(edit patches)
+  expect_no_worse_than_rows_or_columns(Block.new(grid.width, grid.height, patches), effort)
+}
+
+test "a row or column of just 60 patches counts" {
+  (columns, rows) = each((12, 13), (13, 12))
+  grid = drawing.parse(draw_units(columns, rows, (_, _) => :diamond))
+  expect_no_worse_than_rows_or_columns(grid, effort: 100_000)
 }
 
 type StripCount = Int where 0 <= it <= 300
@@ -116,8 +198,10 @@ test "hundreds of strips round one patch are one section, however they're drawn"
   seed: u64,
 ) {
   center = Block.new(1, 1, patches_of(["0,0 1,0 1,1 0,1"]))
-  expect find_plan(with_strips(center, strips, seed), effort: each(0, default_effort)).sections.size
-    == 1
+  expect find_plan(
+    with_strips(center, strips, seed),
+    effort: each(0, default_effort),
+  ).plan.sections.size == 1
 }
 
 test "among hundreds of strips, just the pinwheel at their center is named" (

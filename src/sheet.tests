@@ -9,7 +9,7 @@ import ./units { draw_units }
 
 fn page_for(text: Str, finished_width: Inches, paper: Paper = :letter) -> Text {
   block = drawing.parse(text)
-  page(Pattern.new(block, find_plan(block)), finished_width, paper).html.into_text()
+  page(Pattern.new(block, find_plan(block).plan), finished_width, paper).html.into_text()
 }
 
 const house: Str = embed "../examples/house.txt"
@@ -240,7 +240,7 @@ fn expect_front_view(printout: Printout, block: Block, plan: Plan, paper: Paper)
 
 // tiling.tests shows that a page's sheets are cut from these pictures, and when it's refused.
 fn expect_true_page(block: Block, finished_width: Inches) {
-  plan = find_plan(block)
+  plan = find_plan(block).plan
   pattern = Pattern.new(block, plan)
   pictures = whole_pictures(pattern, finished_width)
 
@@ -290,7 +290,7 @@ test "any block's page measures true" (
 }
 
 fn expect_findable_sections(block: Block, paper: Paper) {
-  plan = find_plan(block)
+  plan = find_plan(block).plan
   saved = page(Pattern.new(block, plan), 0.001, paper) catch TooManySheets(_) { return }
   expect_front_view(Printout.new(saved.html.text()), block, plan, paper)
 }

@@ -253,7 +253,7 @@ fn square_of(cross: Cross) -> List<Place> {
 }
 
 fn expect_true_sheets(block: Block, finished_width: Inches, paper: Paper) {
-  pattern = Pattern.new(block, find_plan(block))
+  pattern = Pattern.new(block, find_plan(block).plan)
   wholes = whole_pictures(pattern, finished_width)
   var grids = List<Grid>()
   for index, section in pattern.sections {
@@ -334,13 +334,13 @@ test "a picture of just 7.25 by 10 inches fits, and one that's any larger doesn'
   (width, height, finished_width, count) =
     each((669, 944, 6690, 1), (1, 1, 6691, 2), (1, 1, 6695, 2), (1, 3, 3147, 2))
   block = drawing.parse("block {width} {height}\na: 0,0 {width},0 {width},{height} 0,{height}")
-  saved = page(Pattern.new(block, find_plan(block)), Inches.units(finished_width), :letter)
+  saved = page(Pattern.new(block, find_plan(block).plan), Inches.units(finished_width), :letter)
   expect Printout.new(saved.html.text()).sheets_of("A").size == count
 }
 
 test "the two halves of a 16-inch block each leave out the sheet in their empty corner" {
   block = drawing.parse(halves)
-  printout = Printout.new(page(Pattern.new(block, find_plan(block)), 16, :letter).html.text())
+  printout = Printout.new(page(Pattern.new(block, find_plan(block).plan), 16, :letter).html.text())
   expect printout.pictures[2..].map(picture => picture.caption[picture.caption.size - 1]) == [
     "Section A, sheet 1 of 5: row 1, column 1",
     "Section A, sheet 2 of 5: row 1, column 2",
@@ -358,7 +358,7 @@ test "the two halves of a 16-inch block each leave out the sheet in their empty 
 test "a sheet is printed as soon as an allowance reaches its corner" {
   // The corner of row 2, column 2 is a quarter inch from A's long side at 14.8364 inches.
   block = drawing.parse(halves)
-  pattern = Pattern.new(block, find_plan(block))
+  pattern = Pattern.new(block, find_plan(block).plan)
   expect page(pattern, 14.836, :letter).tilings[0].sheets.size == 4
   expect page(pattern, 14.837, :letter).tilings[0].sheets.size == 5
   expect_true_sheets(block, each(14.836, 14.837, 67.5), :letter)
@@ -366,7 +366,7 @@ test "a sheet is printed as soon as an allowance reaches its corner" {
 
 test "a sheet with only labels and pointers is printed" {
   block = with_strips(slashed_block(1, 1, 0), 100, 1)
-  saved = page(Pattern.new(block, find_plan(block)), 1, :letter)
+  saved = page(Pattern.new(block, find_plan(block).plan), 1, :letter)
   expect Printout.new(saved.html.text()).sheets_of("A").any(sheet => sheet.shapes.is_empty())
   expect_true_sheets(block, 1, :letter)
 }
@@ -400,7 +400,7 @@ test "crosses keep clear of labels in a section of narrow strips" {
 
 test "the examples' crosses touch no seam or pointer" {
   block = drawing.parse(each(halves, house, whiskers))
-  saved = page(Pattern.new(block, find_plan(block)), Inches.units(500 * each(14..60)), :letter)
+  saved = page(Pattern.new(block, find_plan(block).plan), Inches.units(500 * each(14..60)), :letter)
   for sheet in Printout.new(saved.html.text()).pictures {
     for square in sheet.crosses.map(cross => square_of(cross)) {
       expect sheet.lines.all(line => gap_between(square, [line.from, line.to]) > 0.005)
