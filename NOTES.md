@@ -28,6 +28,7 @@
 16. `--first` never changes a section's letter, which patches it has, or the joining order.
 17. On every page, I can find each section's place in the block, by a label that I can read or by a
     line under the front view.
+18. Unless quilt warns me, no order has fewer sections than the one that I get.
 
 ## Other rules
 - A block is a rectangle, and its corners are whole numbers. A design that needs half squares is
@@ -39,6 +40,8 @@
 - A patch with an inside corner is a valid drawing that has no order, so it exits with 1.
 - The search for the fewest sections stops after a fixed amount of work, and takes the best that it
   has found. The same drawing always gets the same pattern.
+- The warning that the search stopped early comes after the whole pattern, and only with exit 0. It
+  isn't on the saved page.
 - A section is ordered backward: of the patches that could go on last, the one that's drawn latest
   does, unless it's named by `--first`.
 - Whatever follows `--first` is a name, even if it begins with a dash, since a patch's name may.

@@ -17,6 +17,7 @@ pub type Divider {
   effort_left: Int,
   overdraft: Int,  // how far below zero the effort may go, for ranking cuts
   choices: Map<List<u64>, Choice> = Map(),
+  pub readonly has_stopped_early: Bool = false,  // whether a cut that may be better went untried
 }
 
 // Just ranking the cuts can take the cube of the number of patches. The overdraft is enough for a
@@ -43,11 +44,13 @@ fn Divider.choose(edit self, piece: BitSet) -> Choice {
 }
 
 fn Divider.try_cuts(edit self, piece: BitSet) -> Choice {
+  is_hurried = @is_overdrawn()
   cuts = @ranked_cuts(piece)
   @effort_left -= piece.count() * (cuts.size + 1)
 
-  var best = Choice { section_count: 1, cut: none }, lower_bound = 2
+  var best = Choice { section_count: 1, cut: none }, lower_bound = 2, untried = cuts.size
   for cut in take cuts {
+    untried -= 1
     left = @choose(cut.left).section_count
     right = @choose(cut.right).section_count
     if best.cut is none or left + right < best.section_count {
@@ -56,7 +59,11 @@ fn Divider.try_cuts(edit self, piece: BitSet) -> Choice {
 
     // A piece needs at least as many sections as any part that can be cut from it.
     lower_bound = max(lower_bound, max(left, right))
-    if best.section_count <= lower_bound or @effort_left <= 0 { break }
+    if best.section_count <= lower_bound { break }
+    if @effort_left <= 0 {
+      if untried > 0 or is_hurried { @has_stopped_early = true }
+      break
+    }
   }
 
   best
@@ -65,7 +72,7 @@ fn Divider.try_cuts(edit self, piece: BitSet) -> Choice {
 // The most promising cut comes first: the one that puts the most patches into finished sections,
 // and then the most even one.
 fn Divider.ranked_cuts(self, piece: BitSet) -> List<Cut> {
-  if @effort_left < -@overdraft {
+  if @is_overdrawn() {
     cut = middle_cut(@sides, piece) else return []
     return [cut]
   }
@@ -75,6 +82,8 @@ fn Divider.ranked_cuts(self, piece: BitSet) -> List<Cut> {
     .sorted_by(((finished, cut)) => (-finished, max(cut.left.count(), cut.right.count())))
     .map(((_, cut)) => cut)
 }
+
+fn Divider.is_overdrawn(self) -> Bool { @effort_left < -@overdraft }
 
 fn Divider.finished_size(self, piece: BitSet) -> Int {
   if peel(@sides, piece) is none { 0 } else { piece.count() }

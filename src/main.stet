@@ -113,6 +113,14 @@ fn run(options: Options) {
   claim before io.save(_, _) { place_first returned _ }
   claim before io.with_stdout(_) { place_first returned _ }
 
+  // A pattern is followed by one warning if the search wasn't sure of it, and otherwise by none.
+  claim before io.print_error(_) { io.with_stdout returned _ }
+  claim if succeeds {
+    every search.find_plan(_, _) returned found {
+      io.print_error.calls.size == if found.is_fewest { 0 } else { 1 }
+    }
+  }
+
   input = io.reader_or_stdin(options.file?.path()).read_all() catch e { stop(:bad_input, "{e}") }
   block = drawing.parse(input) catch e { stop(:bad_input, e.message) }
   found = search.find_plan(block) catch e { stop(:no_order, trouble.explain(block, e.tangles)) }
@@ -150,6 +158,10 @@ fn run(options: Options) {
 
   io.with_stdout(print => print(report.text(pattern, tilings))) catch e {
     stop(:lost_output, "the output is incomplete: {e}")
+  }
+
+  if not found.is_fewest {
+    io.print_error("quilt: the search stopped early, so fewer sections may be possible")
   }
 }
 

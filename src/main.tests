@@ -521,3 +521,12 @@ test "a checkerboard gets the fewest sections, or a warning" with scenarios {
     expect result.stdout.contains("180 patches in 36 sections") or result.stderr == warning
   })
 }
+
+test "the warning comes once with a pattern, and never without one" with scenarios {
+  set_time_limit(120s)
+  with_tool(() => {
+    saved = run_command("--html page --first p0", checkerboard())
+    expect saved.exit_code == 0 and saved.stderr == warning
+    expect run_command("--html goose", checkerboard()) == refusal_of("goose")
+  })
+}

@@ -54,7 +54,7 @@ pub fn find_plan(block: Block, effort: Int = default_effort) -> Found {
 
   plan = Plan.checked(block, search.sections, search.joins)
     else panic("the search found an order that can't be sewn")
-  Found { plan, is_fewest: true }
+  Found { plan, is_fewest: not search.divider.has_stopped_early }
 }
 
 // Adds the piece's sections, and the joins that put them together.

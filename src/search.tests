@@ -129,6 +129,16 @@ test "however early the search stops, it's only sure of the fewest sections if i
   expect find_plan(block).is_fewest
 }
 
+test "a search with no effort left is still sure, if there was nothing else to try" {
+  outlines = [
+    "0,0 1,0 1,1 0,1", "1,0 2,0 2,1 1,1", "0,1 1,1 1,2 0,2", "1,1 2,1 2,2 1,2",
+    "2,0 3,0 3,2 2,2", "0,2 3,2 3,3 0,3",
+  ]
+
+  found = find_plan(Block.new(3, 3, patches_of(outlines)), effort: 0)
+  expect found.plan.sections.size == 3 and found.is_fewest
+}
+
 fn moved(patch: Patch, move: fn(Point) -> Point) -> Patch {
   Patch { ..patch, outline: Polygon.new(patch.outline.corners.map(move)) }
 }
