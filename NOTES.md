@@ -39,7 +39,8 @@
   are dropped. An outline that crosses or touches itself is a mistake in the drawing.
 - A patch with an inside corner is a valid drawing that has no order, so it exits with 1.
 - The search for the fewest sections stops after a fixed amount of work, and takes the best that it
-  has found. The same drawing always gets the same pattern.
+  has found. Rows, and then columns, only replace that if they give fewer sections. The same drawing
+  always gets the same pattern.
 - The warning that the search stopped early comes after the whole pattern, and only with exit 0. It
   isn't on the saved page.
 - A section is ordered backward: of the patches that could go on last, the one that's drawn latest

@@ -21,7 +21,7 @@ pub fn middle_cut(sides: [List<Side>], piece: BitSet) -> Cut? {
   cut_along(sides, piece, try spans.get(spans.size / 2))
 }
 
-fn spans_across(sides: [List<Side>], piece: BitSet) -> List<Segment> {
+pub fn spans_across(sides: [List<Side>], piece: BitSet) -> List<Segment> {
   var rim = Set<Point>()
   for id in piece.iter() {
     for side in sides[id] {
@@ -58,7 +58,7 @@ fn reaches_right_of(patch: [Side], segment: Segment) -> Bool {
   patch.any(side => segment.side_of(side.segment.from) > 0)
 }
 
-fn cut_along(sides: [List<Side>], piece: BitSet, span: Segment) -> Cut {
+pub fn cut_along(sides: [List<Side>], piece: BitSet, span: Segment) -> Cut {
   first = piece.first_from(0) else panic("a piece with a seam has patches")
   seam = if reaches_right_of(sides[first], span) { span.reversed() } else { span }
 

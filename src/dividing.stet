@@ -1,6 +1,7 @@
 // Chooses the cuts that divide a block into the fewest sections.
 import bitset { BitSet }
 import ./cuts { Cut, cuts_of, middle_cut }
+import ./geometry { Segment }
 import ./peeling { Side, peel }
 
 // The number of ways to divide a block can grow exponentially. After this much effort, which is
@@ -9,26 +10,54 @@ import ./peeling { Side, peel }
 // that a drawing always gets the same pattern.
 pub const default_effort = 10_000_000
 
+// How a piece is divided. Its earliest patch is on the left of a cut. No patch is named, so a row
+// can be divided as if it were a block of its own.
+pub type Division = section | tangle | cut(seam: Segment, left: Division, right: Division)
+
+pub fn Division.section_count(self) -> Int {
+  if self is :cut(_, left, right) { left.section_count() + right.section_count() } else { 1 }
+}
+
+pub fn Division.has_tangle(self) -> Bool {
+  match self {
+    :section => false
+    :tangle => true
+    :cut(_, left, right) => left.has_tangle() or right.has_tangle()
+  }
+}
+
+// `is_fewest` is true if no division can have fewer sections.
+pub data Proposal { division: Division, is_fewest: Bool }
+
+pub fn divide(sides: [List<Side>], effort: Int) -> Proposal {
+  var divider = Divider.new(sides, effort)
+  division = divider.division_of(BitSet().complement(sides.size))
+  Proposal { division, is_fewest: not divider.has_stopped_early }
+}
+
 // A piece with no cut is either one section or a tangle, and counts as one in both cases.
 data Choice { section_count: Int, cut: Cut? }
 
-pub type Divider {
-  pub readonly sides: List<List<Side>>,
+type Divider {
+  sides: List<List<Side>>,
   effort_left: Int,
   overdraft: Int,  // how far below zero the effort may go, for ranking cuts
   choices: Map<List<u64>, Choice> = Map(),
-  pub readonly has_stopped_early: Bool = false,  // whether a cut that may be better went untried
+  has_stopped_early: Bool = false,  // whether a cut that may be better went untried
 }
 
 // Just ranking the cuts can take the cube of the number of patches. The overdraft is enough for a
 // grid of any size, and after it each remaining piece is cut in the middle.
-pub fn Divider.new(take sides: List<List<Side>>, effort: Int) -> Divider {
+fn Divider.new(take sides: List<List<Side>>, effort: Int) -> Divider {
   overdraft = effort + 2 * sides.size * sides.size
   Divider { sides, effort_left: effort, overdraft }
 }
 
-// Returns none if the piece needs no cut, or has none.
-pub fn Divider.best_cut(edit self, piece: BitSet) -> Cut? { @choose(piece).cut }
+fn Divider.division_of(edit self, piece: BitSet) -> Division {
+  if peel(@sides, piece) is not none { return :section }
+  cut = @choose(piece).cut else return :tangle
+  :cut(cut.seam, @division_of(cut.left), @division_of(cut.right))
+}
 
 fn Divider.choose(edit self, piece: BitSet) -> Choice {
   if @choices.get(piece.key()) is some(known) { return known }

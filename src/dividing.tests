@@ -37,7 +37,7 @@ test "the effort that's spent grows no faster than the square of the patches" (
   block = wall(rows, bricks, is_level, seed)
   count = block.patches.size
   var divider = Divider.new(sides_by_patch(block), effort)
-  _ = divider.best_cut(BitSet().complement(count))
+  _ = divider.choose(BitSet().complement(count))
   expect effort - divider.effort_left <= 2 * Int(effort) + 4 * count * count
 
   // Hurrying doesn't break up a row.

@@ -26,6 +26,15 @@ pub fn sides_by_patch(block: Block) -> List<List<Side>> {
   sides
 }
 
+// Returns the sides that the piece's patches would have if it were drawn alone.
+pub fn sides_alone(sides: [List<Side>], piece: BitSet) -> List<List<Side>> {
+  ids = piece.list()
+  ids.map(id => sides[id].map(side => Side {
+    ..side,
+    neighbors: side.neighbors.filter_map(neighbor => ids.find(neighbor)),
+  }))
+}
+
 // The patches that came off a piece, in that order, with their seams, and those that are left.
 pub data Peeled { patches: List<PatchId>, seams: List<Segment>, rest: BitSet }
 

@@ -1,12 +1,14 @@
 // Finds a sewing order for a block, dividing it into sections where peeling fails.
 import bitset { BitSet }
 import ./block { Block }
-import ./dividing { Divider, default_effort }
+import ./cuts { cut_along }
+import ./dividing { Division, default_effort }
 import ./obstacles {
   are_tangles, has_no_order, is_knot, needs_sections, tangle_rules_out_every_order,
 }
-import ./peeling { peel, peel_loose, sides_by_patch }
+import ./peeling { Side, peel, peel_loose, sides_by_patch }
 import ./plan { Join, Plan, Section, is_sewable, is_tangle }
+import ./rows { best_division }
 
 // Each tangle is a piece of several patches that no straight line divides. A cut can't pass through
 // one, so the tangles are the same whichever cuts are chosen, and any of them rules out every
@@ -17,7 +19,7 @@ pub data NoOrder { tangles: List<BitSet> }
 pub data Found { plan: Plan, is_fewest: Bool }
 
 type Search {
-  divider: Divider,
+  sides: [List<Side>],
   sections: List<Section> = [],
   joins: List<Join> = [],
   tangles: List<BitSet> = [],
@@ -36,8 +38,10 @@ pub fn find_plan(block: Block, effort: Int = default_effort) -> Found {
   claim if succeeds and result.plan.sections.size > 1 { needs_sections(block) }
 
   whole = BitSet().complement(block.patches.size)
-  var search = Search { divider: Divider.new(sides_by_patch(block), effort) }
-  search.assemble(whole)
+  sides = sides_by_patch(block)
+  best = best_division(sides, effort)
+  var search = Search { sides }
+  search.assemble(whole, best.division)
   if not search.tangles.is_empty() {
     tangles = search.tangles.sorted_by(tangle => tangle.list())
     if not are_tangles(block, tangles) {
@@ -48,24 +52,28 @@ pub fn find_plan(block: Block, effort: Int = default_effort) -> Found {
     fail NoOrder { tangles }
   }
 
-  if search.sections.size > 1 and not is_knot(block, peel_loose(search.divider.sides, whole).rest) {
+  if search.sections.size > 1 and not is_knot(block, peel_loose(sides, whole).rest) {
     panic("the search divided a block that may not need it")
   }
 
   plan = Plan.checked(block, search.sections, search.joins)
     else panic("the search found an order that can't be sewn")
-  Found { plan, is_fewest: not search.divider.has_stopped_early }
+  Found { plan, is_fewest: best.is_fewest }
 }
 
 // Adds the piece's sections, and the joins that put them together.
-fn Search.assemble(edit self, piece: BitSet) {
-  if peel(@divider.sides, piece) is some(section) { return @sections.push(section) }
-  cut = @divider.best_cut(piece) else return @tangles.push(piece)
+fn Search.assemble(edit self, piece: BitSet, division: Division) {
+  if division is :section {
+    return @sections.push(peel(@sides, piece) else panic("a section peels"))
+  }
 
+  :cut(seam, left, right) = division else return @tangles.push(piece)
+
+  cut = cut_along(@sides, piece, seam)
   start = @sections.size
-  @assemble(cut.left)
+  @assemble(cut.left, left)
   middle = @sections.size
-  @assemble(cut.right)
+  @assemble(cut.right, right)
   if @tangles.is_empty() {
     @joins.push(Join { start, middle, end: @sections.size, seam: cut.seam })
   }
