@@ -54,7 +54,7 @@ pub fn runs_of(sides: [List<Side>], piece: BitSet) -> List<Run> {
 }
 
 // Returns true if any part of the patch is to the right of the segment's line.
-fn reaches_right_of(patch: [Side], segment: Segment) -> Bool {
+pub fn reaches_right_of(patch: [Side], segment: Segment) -> Bool {
   patch.any(side => segment.side_of(side.segment.from) > 0)
 }
 

@@ -3,7 +3,7 @@ import random
 import ./block { Block, Length, Patch }
 import ./fixtures { points, segment }
 import ./geometry { Point, Segment }
-import ./polygon { Polygon }
+import ./polygon { Polygon, sides_of }
 
 // Each outline is a clockwise loop of steps, which are sides or diagonals of single squares.
 pub data Sample { width: Int, height: Int, outlines: List<List<Segment>> }
@@ -97,19 +97,71 @@ pub fn Sample.block(self) -> Block {
 pub fn slashed_block(width: Length, height: Length, seed: u64) -> Block {
   var rng = random.new(seed)
   var outlines: List<Polygon> = [Polygon.new(points("0,0 {width},0 {width},{height} 0,{height}"))]
-  for _ in 0..rng.below(40) {
-    chosen = rng.below(outlines.size)
-    ring = outlines[chosen].sides().flat_map(side => [side.from, point_along(edit rng, side)])
-    start = rng.below(ring.size)
-    end = rng.between(start, ring.size - 1)
+  for _ in 0..rng.below(40) { slash_one(edit rng, edit outlines) }
+  block_of(width, height, outlines)
+}
 
-    // A cut that runs along a side leaves nothing beyond it.
-    first = Polygon.new(ring[start..=end]) catch _ { continue }
-    second = Polygon.new(ring[end..] + ring[..=start]) catch _ { continue }
-    outlines[chosen] = first
-    outlines.push(second)
+// Rounds off a square by cutting off all its corners, up to three times over, and slashes the
+// patches. The corners can come off in a great many orders, which makes it hard to search.
+pub fn medallion(rounds: Int, patch_count: Int, seed: u64) -> Block {
+  size = 2592
+  var ring = points("0,0 {size},0 {size},{size} 0,{size}"), corners = List<Polygon>()
+  for _ in 0..rounds {
+    thirds = sides_of(ring).flat_map(side => [third_along(side), third_along(side.reversed())])
+    for index, corner in ring {
+      before = thirds[(2 * index - 1).floor_mod(thirds.size)]
+      corners.push(Polygon.new([before, corner, thirds[2 * index]]))
+    }
+
+    ring = thirds
   }
 
+  var rng = random.new(seed), center: List<Polygon> = [Polygon.new(ring)]
+  while corners.size + center.size < patch_count {
+    if rng.below(4) == 0 {
+      slash_one(edit rng, edit corners)
+    } else {
+      slash_one(edit rng, edit center)
+    }
+  }
+
+  block_of(size, size, corners + center)
+}
+
+// Shaves patches off a square one by one, so that their seams end against one another, and slashes
+// what's left.
+pub fn shaved_block(seed: u64) -> Block {
+  size = 720_720
+  var rng = random.new(seed), shavings = List<Polygon>()
+  var center: List<Polygon> = [Polygon.new(points("0,0 {size},0 {size},{size} 0,{size}"))]
+  for _ in 0..30 {
+    slash_one(edit rng, edit center)
+    center.sort_by(outline => outline.corners.size)
+    if center.size == 2 { shavings.push(center.remove(0)) }
+  }
+
+  for _ in 0..30 { slash_one(edit rng, edit center) }
+  block_of(size, size, shavings + center)
+}
+
+fn third_along(side: Segment) -> Point {
+  Point { x: (2 * side.from.x + side.to.x) / 3, y: (2 * side.from.y + side.to.y) / 3 }
+}
+
+fn slash_one(edit rng: random.Rng, edit outlines: List<Polygon>) {
+  chosen = rng.below(outlines.size)
+  ring = outlines[chosen].sides().flat_map(side => [side.from, point_along(edit rng, side)])
+  start = rng.below(ring.size)
+  end = rng.between(start, ring.size - 1)
+
+  // A cut that runs along a side leaves nothing beyond it.
+  first = Polygon.new(ring[start..=end]) catch _ { return }
+  second = Polygon.new(ring[end..] + ring[..=start]) catch _ { return }
+  outlines[chosen] = first
+  outlines.push(second)
+}
+
+fn block_of(width: Length, height: Length, outlines: [Polygon]) -> Block {
   Block.new(width, height, List.filled_by(outlines.size, id => Patch {
     name: "p{id}",
     outline: outlines[id],

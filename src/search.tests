@@ -1,11 +1,12 @@
 import random
 import ./block { Length, Patch }
+import ./dividing { divide }
 import ./drawing
 import ./fixtures { four_patch, patches_of, pinwheel, segment }
 import ./geometry { Point }
 import ./model { Method, Model }
 import ./polygon { Polygon }
-import ./samples { Sample, slashed_block, with_strips }
+import ./samples { Sample, medallion, slashed_block, with_strips }
 import ./units { Unit, draw_units }
 
 fn tangles_of(block: Block) -> List<List<Size>> {
@@ -106,11 +107,11 @@ test "the large samples include blocks of many sections, and with no order" {
   expect outcomes.count(sections => sections is some(count) and count >= 10) >= 10
 }
 
-test "a search that runs out of effort settles for more sections" {
+test "a first search that runs out of effort settles for more sections" {
   blocks = List
     .filled_by(100, seed => Sample.large(u64(seed)).block())
     .filter(block => tangles_of(block).is_empty())
-  hasty = blocks.sum(block => find_plan(block, effort: 0).plan.sections.size)
+  hasty = blocks.sum(block => divide(sides_by_patch(block), 0).division.section_count())
   expect hasty > blocks.sum(block => find_plan(block).plan.sections.size)
 }
 
@@ -122,11 +123,13 @@ test "however early the search stops, it's only sure of the fewest sections if i
   var model = Model.new(sample, :every_line)
   fewest = model.fewest_sections((1 << block.patches.size) - 1) else return
   for effort in [0, 100, 1_000, 10_000] {
-    found = find_plan(block, effort)
-    expect found.plan.sections.size == fewest or not found.is_fewest
-  }
+    first = divide(sides_by_patch(block), effort)
+    expect first.division.section_count() == fewest or not first.is_fewest
 
-  expect find_plan(block).is_fewest
+    // A block that's this small is then solved outright.
+    found = find_plan(block, effort)
+    expect found.plan.sections.size == fewest and found.is_fewest
+  }
 }
 
 test "a search with no effort left is still sure, if there was nothing else to try" {
@@ -135,8 +138,23 @@ test "a search with no effort left is still sure, if there was nothing else to t
     "2,0 3,0 3,2 2,2", "0,2 3,2 3,3 0,3",
   ]
 
-  found = find_plan(Block.new(3, 3, patches_of(outlines)), effort: 0)
-  expect found.plan.sections.size == 3 and found.is_fewest
+  first = divide(sides_by_patch(Block.new(3, 3, patches_of(outlines))), 0)
+  expect first.division.section_count() == 3 and first.is_fewest
+}
+
+test "a small block that's too much for the first search still gets the fewest sections" {
+  set_time_limit(120s)
+  block = medallion(rounds: 3, patch_count: 60, seed: 3)
+  first = divide(sides_by_patch(block), default_effort)
+  found = find_plan(block)
+  expect found.is_fewest and found.plan.sections.size < first.division.section_count()
+}
+
+test "the first search's division is only given up for fewer sections" (seed: u64, effort: u16) {
+  sides = sides_by_patch(medallion(rounds: 2, patch_count: 30, seed))
+  first = divide(sides, effort).division
+  best = best_division(sides, effort).division
+  expect best == first or best.section_count() < first.section_count()
 }
 
 fn moved(patch: Patch, move: fn(Point) -> Point) -> Patch {
@@ -175,7 +193,7 @@ fn expect_no_worse_than_rows_or_columns(block: Block, effort: Int) {
   count = find_plan(block, effort).plan.sections.size
   for parts in [rows_of(block), rows_of(flipped(block)).map(row => flipped(row))] {
     if parts.all(part => part.patches.size <= 60) {
-      expect count <= parts.sum(part => find_plan(part, effort).plan.sections.size)
+      expect count <= parts.sum(part => find_plan(part).plan.sections.size)
     }
   }
 }

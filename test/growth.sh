@@ -1,6 +1,6 @@
 #!/bin/sh
 # Runs blocks through the built program, $PROGRAM, that each take it a few seconds, and that would
-# take many minutes if the time grew with the cube of their size.
+# take minutes if the time grew with the cube of their size, or if each row took a full search.
 set -e
 
 square='function box(left, top, right, bottom) {
@@ -40,3 +40,17 @@ awk "$square"' BEGIN {
   printf " 0,%d\n", top
 }' > wedges
 expect_result wedges 1 "quilt: this block can't be sewn with straight seams alone"
+
+# Alone, this medallion takes all of the first search's effort. Here it's each of 167 rows, and then
+# each of 167 columns.
+medallion=$(dirname "$0")/medallion.txt
+expect_result "$medallion" 0 'Block 5185 by 5184: 60 patches in 32 sections.'
+awk '/^block/ { height = $3; print "block", $2, 167 * height }
+  /^p/ { for (row = 0; row < 167; row++) {
+    printf "p%d:", count++
+    for (i = 2; i <= NF; i++) { split($i, at, ","); printf " %d,%d", at[1], at[2] + row * height }
+    print ""
+  } }' "$medallion" > rows
+expect_result rows 0 'Block 5185 by 865728: 10,020 patches in 5,344 sections.'
+sed -E 's/([0-9]+),([0-9]+)/\2,\1/g; s/^block (.*) (.*)/block \2 \1/' rows > columns
+expect_result columns 0 'Block 865728 by 5185: 10,020 patches in 5,344 sections.'
