@@ -33,6 +33,8 @@ type Solver {
 
 // The block mustn't have a tangle. Returns none if it's too large.
 pub fn fewest_sections(sides: [List<Side>]) -> Division? {
+  claim (result is none) == (sides.size > 60)
+
   if sides.size > max_patches { return none }
 
   whole = BitSet().complement(sides.size)

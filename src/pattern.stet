@@ -64,6 +64,17 @@ pub fn PatternSection.bounds(self) -> (Point, Point) {
 
 // The same rectangle, where it is in the drawing of a block that's this wide.
 pub fn PatternSection.unmirrored_bounds(self, width: Length) -> (Point, Point) {
+  spec corners = @patches.flat_map(patch => patch.corners)
+  claim every corner in corners {
+    result.0.x <= width - corner.x <= result.1.x and result.0.y <= corner.y <= result.1.y
+  }
+
+  // No smaller rectangle would do, since the section touches each side.
+  claim any corner in corners { width - corner.x == result.0.x }
+  claim any corner in corners { width - corner.x == result.1.x }
+  claim any corner in corners { corner.y == result.0.y }
+  claim any corner in corners { corner.y == result.1.y }
+
   (low, high) = @bounds()
   (Point { x: width - high.x, y: low.y }, Point { x: width - low.x, y: high.y })
 }

@@ -9,6 +9,14 @@ import ./geometry { Segment }
 import ./peeling { Side, peel, sides_alone }
 
 pub fn best_division(sides: [List<Side>], effort: Int) -> Proposal {
+  // The first search's division is only given up for fewer sections.
+  claim any divide(_, _) returned first {
+    result.division == first.division
+      or result.division.section_count() < first.division.section_count()
+  }
+
+  claim if sides.size <= 60 and not result.is_fewest { result.division.has_tangle() }
+
   var best = divide(sides, effort)
   if best.is_fewest or best.division.has_tangle() { return best }
 
