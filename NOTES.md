@@ -1,10 +1,7 @@
 # Notes
 
 ## Open questions about the spec
-- **Should `--first` be refused when no order of the patch's section begins with it?** The ticket
-  doesn't list that case. The house's "left wall" is one: it lies along both the door and the lintel,
-  so they have to be sewn first. Only other sections could make it number 1, and the ticket keeps the
-  sections as they are. Here it's a `--first` that quilt can't use, and exits with 2.
+None.
 
 ## Rules that must always hold
 1. Every step is one straight seam, and that seam is the whole border between the two pieces.
@@ -60,7 +57,7 @@
 - A terminal sketch isn't at true size, and leaves out a number that doesn't fit in its patch.
 - `--width` defaults to 6, and has at most three decimal places.
 - A saved pattern is a file that begins with a page's first three lines, up to the title, byte for
-  byte and with their line feeds. Whatever has been added to it since is replaced too.
+  byte and with their line feeds.
 - `--html` refuses a file that it can't read, even an empty one. The file that holds the drawing has
   a message of its own. A bad drawing, or one with no order, is reported before either.
 - A link counts as the file that it leads to. So does `/dev/stdout`, when output goes to a file.

@@ -413,6 +413,23 @@ test "--first with a patch that its section can't begin with exits with 2" with 
   })
 }
 
+test "a refused --first may work if the patches are listed in another order" with scenarios {
+  patches = [
+    "p0: 0,0 1,0 1,1 0,1",
+    "p1: 0,1 1,1 1,3 0,3",
+    "p2: 2,1 3,1 3,3 2,3",
+    "p3: 1,1 2,1 2,3 1,3",
+    "p4: 1,0 3,0 3,1 1,1",
+  ]
+
+  with_tool(() => {
+    expect run_command("--first p4", "block 3 3\n{patches.join("\n")}")
+      == bad_first("p4", "section B can't be sewn with straight seams if it begins with that patch")
+    expect run_command("--first p4", "block 3 3\n{patches.reversed().join("\n")}").stdout
+      .contains("A1  p4")
+  })
+}
+
 test "color codes after --first never reach the terminal" with scenarios {
   with_tool(() => {
     expect run_command("goose --first '\u{1b}[8m'") == bad_first(`\x1b[8m`, no_such_patch)
