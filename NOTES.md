@@ -36,10 +36,10 @@ None.
   are dropped. An outline that crosses or touches itself is a mistake in the drawing.
 - A patch with an inside corner is a valid drawing that has no order, so it exits with 1.
 - The search for the fewest sections stops after a fixed amount of work, and takes the best that it
-  has found. Rows, and then columns, only replace that if they give fewer sections. The same drawing
-  always gets the same pattern.
+  has found. That's only replaced by fewer sections: from an exact search if there are up to 60
+  patches, and otherwise from rows, and then columns. The same drawing always gets the same pattern.
 - The warning that the search stopped early comes after the whole pattern, and only with exit 0. It
-  isn't on the saved page.
+  isn't on the saved page. A block that's divided by its rows or columns still gets it.
 - A section is ordered backward: of the patches that could go on last, the one that's drawn latest
   does, unless it's named by `--first`.
 - Whatever follows `--first` is a name, even if it begins with a dash, since a patch's name may.
