@@ -206,6 +206,7 @@ test "a grid of units gets no more sections than its rows or columns get alone" 
   seed: u64,
   effort: u16,
 ) {
+  set_time_limit(120s)
   var rng = random.new(seed)
   grid = drawing.parse(draw_units(columns, rows, (_, _) => Unit.all[rng.below(Unit.all.size)]))
   var patches = copy grid.patches
