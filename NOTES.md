@@ -1,31 +1,26 @@
 # Notes
 
-## Open questions about the spec
-None.
-
 ## Rules that must always hold
 1. Every step is one straight seam, and that seam is the whole border between the two pieces.
 2. Every patch is sewn in exactly once, and I end up with one whole block.
 3. The patches fill the block exactly: their areas add up to it, with no gap and no overlap.
-4. The patterns are mirror images, so the block that I sew looks like the one that I drew.
+4. Every pattern is a mirror image, even if it's turned or divided, so the block that I sew looks
+   like the one that I drew.
 5. I'm only told that there's no order when there really is none, and then I'm told which patches
    are the trouble.
-6. A block that can be sewn on one paper is never divided into sections.
+6. A block that can be sewn on one paper is never divided into sections. Any other gets the fewest
+   that it can have, unless quilt warns me.
 7. Saving a page never destroys a file of mine that isn't a saved pattern.
 8. On a section's picture, every patch has one label that I can read, and that leads me to that
    patch alone.
-9. Patches and seam allowances stay at their true size.
+9. A section's sheets, taped together by their crosses if there are several, make its whole picture
+   at true size, with every patch, seam allowance and label.
 10. Every picture on a saved page fits the paper that I chose.
-11. Taped together by their crosses, a section's sheets make its whole picture at true size, with
-    every patch, allowance and label.
-12. Turned or divided, a pattern is still the mirror image of what I drew.
-13. The paper never changes the sections or the sewing order.
-14. In any pattern that I get, each patch that I named with `--first` is number 1 in its section.
-15. A section in which I named no patch is just as it would be without `--first`.
-16. `--first` never changes a section's letter, which patches it has, or the joining order.
-17. On every page, I can find each section's place in the block, by a label that I can read or by a
+11. On every page, I can find each section's place in the block, by a label that I can read or by a
     line under the front view.
-18. Unless quilt warns me, no order has fewer sections than the one that I get.
+12. In any pattern that I get, each patch that I named with `--first` is number 1 in its section.
+13. `--first` only changes the order within the sections where I named a patch. It never changes a
+    section's letter, which patches it has, or the joining order.
 
 ## Other rules
 - A block is a rectangle, and its corners are whole numbers. A design that needs half squares is
@@ -38,13 +33,11 @@ None.
 - The search for the fewest sections stops after a fixed amount of work, and takes the best that it
   has found. That's only replaced by fewer sections: from an exact search if there are up to 60
   patches, and otherwise from rows, and then columns. The same drawing always gets the same pattern.
-- The warning that the search stopped early comes after the whole pattern, and only with exit 0. It
-  isn't on the saved page. A block that's divided by its rows or columns still gets it.
-- A section is ordered backward: of the patches that could go on last, the one that's drawn latest
-  does, unless it's named by `--first`.
+- The warning that the search stopped early only comes with exit 0, and isn't on the saved page. A
+  block that's divided by its rows or columns still gets it.
 - Whatever follows `--first` is a name, even if it begins with a dash, since a patch's name may.
-- Of several `--first` that can't be used, the earliest on the command line is reported. That comes
-  after a bad drawing or no order, and before too many sheets or a refusal to overwrite.
+- Of several problems, just the first of these is reported: a bad drawing, no order, the earliest
+  `--first` that can't be used, the first section with too many sheets, and a refusal to overwrite.
 - A patch that can only go on after sections are joined, such as a border, is a section by itself.
 - Sections are lettered A to Z, and then AA, AB and so on.
 - Points in a pattern are mirrored. Points in a message about the drawing are as they were drawn.
@@ -59,7 +52,7 @@ None.
 - A saved pattern is a file that begins with a page's first three lines, up to the title, byte for
   byte and with their line feeds.
 - `--html` refuses a file that it can't read, even an empty one. The file that holds the drawing has
-  a message of its own. A bad drawing, or one with no order, is reported before either.
+  a message of its own.
 - A link counts as the file that it leads to. So does `/dev/stdout`, when output goes to a file.
 - A picture is compared with the paper to a ten-thousandth of an inch, with its margins and moved
   labels. So one that's 7.251 inches wide doesn't fit upright on Letter.
@@ -70,8 +63,6 @@ None.
   if all that it shows is in an overlap. A label counts as wide as it would be in a wide font.
 - A divided picture is turned only if that prints fewer sheets. If either way round has a grid of at
   most 100, both are tried, so the grid that's chosen may have more.
-- Too many sheets is reported for the first such section, after a bad drawing or no order, and before
-  a refusal to overwrite.
 - There's a cross at each end of an overlap, so four sheets that meet share one. It steps aside for
   labels, and a little for seams and pointers. In a very short overlap, labels can push it to the
   other end. If they leave it no room at all, it's printed beneath them. A sheet shows every cross
