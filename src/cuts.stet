@@ -1,7 +1,7 @@
 // Finds the straight lines that divide a convex piece without crossing a patch.
 import bitset { BitSet }
 import ./geometry { Line, Point, Segment }
-import ./peeling { Side }
+import ./patchwork { Patchwork, Side }
 
 // A seam that runs right across a piece, and the patches on each side of it.
 pub data Cut { seam: Segment, left: BitSet, right: BitSet }
@@ -11,35 +11,35 @@ pub data Cut { seam: Segment, left: BitSet, right: BitSet }
 pub data Run { span: Segment, sewn: Int }
 
 // The patch that's drawn first is always on the left of a cut.
-pub fn cuts_of(sides: [List<Side>], piece: BitSet) -> List<Cut> {
-  spans_across(sides, piece).map(span => cut_along(sides, piece, span))
+pub fn cuts_of(patchwork: Patchwork, piece: BitSet) -> List<Cut> {
+  spans_across(patchwork, piece).map(span => cut_along(patchwork, piece, span))
 }
 
 // Returns the middle one of the piece's cuts, going by where they start, without making the others.
-pub fn middle_cut(sides: [List<Side>], piece: BitSet) -> Cut? {
-  spans = spans_across(sides, piece).sorted_by(span => (span.from, span.to))
-  cut_along(sides, piece, try spans.get(spans.size / 2))
+pub fn middle_cut(patchwork: Patchwork, piece: BitSet) -> Cut? {
+  spans = spans_across(patchwork, piece).sorted_by(span => (span.from, span.to))
+  cut_along(patchwork, piece, try spans.get(spans.size / 2))
 }
 
-pub fn spans_across(sides: [List<Side>], piece: BitSet) -> List<Segment> {
+pub fn spans_across(patchwork: Patchwork, piece: BitSet) -> List<Segment> {
   var rim = Set<Point>()
   for id in piece.iter() {
-    for side in sides[id] {
+    for side in patchwork.sides[id] {
       if not side.is_inside(piece) { rim.add(side.segment.from) }
     }
   }
 
-  runs_of(sides, piece)
+  runs_of(patchwork, piece)
     .filter(
       run => run.sewn == run.span.grid_length() and rim.has(run.span.from) and rim.has(run.span.to)
     )
     .map(run => run.span)
 }
 
-pub fn runs_of(sides: [List<Side>], piece: BitSet) -> List<Run> {
+pub fn runs_of(patchwork: Patchwork, piece: BitSet) -> List<Run> {
   var runs = Map<Line, Run>()
   for id in piece.iter() {
-    for side in sides[id] {
+    for side in patchwork.sides[id] {
       // Each seam is seen from both of its patches, and it's ascending for just one of them.
       if not side.segment.is_ascending() or not side.is_inside(piece) { continue }
 
@@ -58,13 +58,13 @@ pub fn reaches_right_of(patch: [Side], segment: Segment) -> Bool {
   patch.any(side => segment.side_of(side.segment.from) > 0)
 }
 
-pub fn cut_along(sides: [List<Side>], piece: BitSet, span: Segment) -> Cut {
+pub fn cut_along(patchwork: Patchwork, piece: BitSet, span: Segment) -> Cut {
   first = piece.first_from(0) else panic("a piece with a seam has patches")
-  seam = if reaches_right_of(sides[first], span) { span.reversed() } else { span }
+  seam = if reaches_right_of(patchwork.sides[first], span) { span.reversed() } else { span }
 
   var left = BitSet(), right = BitSet()
   for id in piece.iter() {
-    if reaches_right_of(sides[id], seam) { right.add(id) } else { left.add(id) }
+    if reaches_right_of(patchwork.sides[id], seam) { right.add(id) } else { left.add(id) }
   }
 
   Cut { seam, left, right }

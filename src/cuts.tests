@@ -1,10 +1,10 @@
 import ./block { Block }
 import ./fixtures { four_patch, patches_of, pinwheel, segment }
-import ./peeling { sides_by_patch }
+import ./patchwork { Patchwork }
 
 fn cuts_of_whole(block: Block) -> List<(Segment, List<Size>, List<Size>)> {
-  cuts_of(sides_by_patch(block), BitSet().complement(block.patches.size))
-    .map(cut => (cut.seam, cut.left.list(), cut.right.list()))
+  patchwork = Patchwork.new(block)
+  cuts_of(patchwork, patchwork.whole()).map(cut => (cut.seam, cut.left.list(), cut.right.list()))
 }
 
 test "a four-patch divides into columns or rows" {

@@ -2,7 +2,8 @@
 import bitset { BitSet }
 import ./cuts { Cut, cuts_of, middle_cut }
 import ./geometry { Segment }
-import ./peeling { Side, peel }
+import ./patchwork { Patchwork }
+import ./peeling { peel }
 
 // The number of ways to divide a block can grow exponentially. After this much effort, which is
 // about a second's worth, each remaining piece takes its most promising cut. That can cost extra
@@ -29,9 +30,9 @@ pub fn Division.has_tangle(self) -> Bool {
 // `is_fewest` is true if no division can have fewer sections.
 pub data Proposal { division: Division, is_fewest: Bool }
 
-pub fn divide(sides: [List<Side>], effort: Int) -> Proposal {
-  var divider = Divider.new(sides, effort)
-  division = divider.division_of(BitSet().complement(sides.size))
+pub fn divide(patchwork: Patchwork, effort: Int) -> Proposal {
+  var divider = Divider.new(patchwork, effort)
+  division = divider.division_of(patchwork.whole())
   Proposal { division, is_fewest: not divider.has_stopped_early }
 }
 
@@ -39,7 +40,7 @@ pub fn divide(sides: [List<Side>], effort: Int) -> Proposal {
 data Choice { section_count: Int, cut: Cut? }
 
 type Divider {
-  sides: List<List<Side>>,
+  patchwork: Patchwork,
   effort_left: Int,
   overdraft: Int,  // how far below zero the effort may go, for ranking cuts
   choices: Map<List<u64>, Choice> = Map(),
@@ -48,13 +49,13 @@ type Divider {
 
 // Just ranking the cuts can take the cube of the number of patches. The overdraft is enough for a
 // grid of any size, and after it each remaining piece is cut in the middle.
-fn Divider.new(take sides: List<List<Side>>, effort: Int) -> Divider {
-  overdraft = effort + 2 * sides.size * sides.size
-  Divider { sides, effort_left: effort, overdraft }
+fn Divider.new(take patchwork: Patchwork, effort: Int) -> Divider {
+  overdraft = effort + 2 * patchwork.patch_count() * patchwork.patch_count()
+  Divider { patchwork, effort_left: effort, overdraft }
 }
 
 fn Divider.division_of(edit self, piece: BitSet) -> Division {
-  if peel(@sides, piece) is not none { return :section }
+  if peel(@patchwork, piece) is not none { return :section }
   cut = @choose(piece).cut else return :tangle
   :cut(cut.seam, @division_of(cut.left), @division_of(cut.right))
 }
@@ -62,7 +63,7 @@ fn Divider.division_of(edit self, piece: BitSet) -> Division {
 fn Divider.choose(edit self, piece: BitSet) -> Choice {
   if @choices.get(piece.key()) is some(known) { return known }
 
-  choice = if peel(@sides, piece) is none {
+  choice = if peel(@patchwork, piece) is none {
     @try_cuts(piece)
   } else {
     Choice { section_count: 1, cut: none }
@@ -102,11 +103,11 @@ fn Divider.try_cuts(edit self, piece: BitSet) -> Choice {
 // and then the most even one.
 fn Divider.ranked_cuts(self, piece: BitSet) -> List<Cut> {
   if @is_overdrawn() {
-    cut = middle_cut(@sides, piece) else return []
+    cut = middle_cut(@patchwork, piece) else return []
     return [cut]
   }
 
-  cuts_of(@sides, piece)
+  cuts_of(@patchwork, piece)
     .map(cut => (@finished_size(cut.left) + @finished_size(cut.right), cut))
     .sorted_by(((finished, cut)) => (-finished, max(cut.left.count(), cut.right.count())))
     .map(((_, cut)) => cut)
@@ -115,5 +116,5 @@ fn Divider.ranked_cuts(self, piece: BitSet) -> List<Cut> {
 fn Divider.is_overdrawn(self) -> Bool { @effort_left < -@overdraft }
 
 fn Divider.finished_size(self, piece: BitSet) -> Int {
-  if peel(@sides, piece) is none { 0 } else { piece.count() }
+  if peel(@patchwork, piece) is none { 0 } else { piece.count() }
 }

@@ -1,7 +1,7 @@
 import random
 import ./block { Block }
 import ./fixtures { patches_of }
-import ./peeling { sides_by_patch }
+import ./patchwork { Patchwork }
 import ./search { find_plan }
 
 type RowCount = Int where 1 <= it <= 200
@@ -36,8 +36,8 @@ test "the effort that's spent grows no faster than the square of the patches" (
 ) {
   block = wall(rows, bricks, is_level, seed)
   count = block.patches.size
-  var divider = Divider.new(sides_by_patch(block), effort)
-  _ = divider.choose(BitSet().complement(count))
+  var divider = Divider.new(Patchwork.new(block), effort)
+  _ = divider.choose(divider.patchwork.whole())
   expect effort - divider.effort_left <= 2 * Int(effort) + 4 * count * count
 
   // Hurrying doesn't break up a row.

@@ -4,7 +4,7 @@ import bitset { BitSet }
 import ./cuts { cuts_of, reaches_right_of, runs_of }
 import ./dividing { Division }
 import ./geometry { Point, Segment }
-import ./peeling { Side }
+import ./patchwork { Patchwork }
 
 const max_patches = 60
 
@@ -32,32 +32,32 @@ type Solver {
 }
 
 // The block mustn't have a tangle. Returns none if it's too large.
-pub fn fewest_sections(sides: [List<Side>]) -> Division? {
-  claim (result is none) == (sides.size > 60)
+pub fn fewest_sections(patchwork: Patchwork) -> Division? {
+  claim (result is none) == (patchwork.patch_count() > 60)
 
-  if sides.size > max_patches { return none }
+  if patchwork.patch_count() > max_patches { return none }
 
-  whole = BitSet().complement(sides.size)
-  spans = runs_of(sides, whole).map(run => run.span)
-  corners = Set.of(sides.flat_map(patch => patch.map(side => side.segment.from)))
+  whole = patchwork.whole()
+  spans = runs_of(patchwork, whole).map(run => run.span)
+  corners = Set.of(patchwork.sides.flat_map(patch => patch.map(side => side.segment.from)))
   var solver = Solver {
-    lines: spans.map(span => Halves.new(sides, span)),
+    lines: spans.map(span => Halves.new(patchwork, span)),
     junctions: corners
-      .map(corner => Junction.new(sides, spans, corner))
+      .map(corner => Junction.new(patchwork, spans, corner))
       .filter(junction => junction.through != 0),
   }
 
-  solver.division_of(sides, whole)
+  solver.division_of(patchwork, whole)
 }
 
-fn Solver.division_of(edit self, sides: [List<Side>], piece: BitSet) -> Division {
+fn Solver.division_of(edit self, patchwork: Patchwork, piece: BitSet) -> Division {
   choice = @choose(patches_in(piece))
   if choice.section_count == 1 { return :section }
 
-  cuts = cuts_of(sides, piece)
+  cuts = cuts_of(patchwork, piece)
   cut = cuts.first_where(each => [patches_in(each.left), patches_in(each.right)].has(choice.part))
     else panic("a line that parts a piece is one of its cuts")
-  :cut(cut.seam, @division_of(sides, cut.left), @division_of(sides, cut.right))
+  :cut(cut.seam, @division_of(patchwork, cut.left), @division_of(patchwork, cut.right))
 }
 
 // A cut among the loose patches is only worth making if they're in the way of one through the knot.
@@ -161,10 +161,10 @@ fn Solver.innermost_knot(self, knot: Patches) -> Patches {
   innermost
 }
 
-fn Halves.new(sides: [List<Side>], span: Segment) -> Halves {
+fn Halves.new(patchwork: Patchwork, span: Segment) -> Halves {
   Halves {
-    left: bits_where(sides, patch => reaches_right_of(patch, span.reversed())),
-    right: bits_where(sides, patch => reaches_right_of(patch, span)),
+    left: bits_where(patchwork.sides, patch => reaches_right_of(patch, span.reversed())),
+    right: bits_where(patchwork.sides, patch => reaches_right_of(patch, span)),
   }
 }
 
@@ -176,9 +176,9 @@ fn Halves.meets(self, piece: Patches) -> Bool { (@left & piece) != 0 and (@right
 
 fn Halves.cuts(self, piece: Patches) -> Bool { (@across() & piece) == 0 and @meets(piece) }
 
-fn Junction.new(sides: [List<Side>], spans: [Segment], corner: Point) -> Junction {
+fn Junction.new(patchwork: Patchwork, spans: [Segment], corner: Point) -> Junction {
   Junction {
-    patches: bits_where(sides, patch => patch.any(side => side.segment.has(corner))),
+    patches: bits_where(patchwork.sides, patch => patch.any(side => side.segment.has(corner))),
     touching: bits_where(spans, span => span.has(corner)),
     through: bits_where(spans, span => span.has(corner) and span.from < corner < span.to),
   }

@@ -1,9 +1,11 @@
+import ./block { Block }
 import ./fixtures { four_patch, patches_of, segment }
 import ./model { Model }
 import ./samples { Sample }
 
 fn peel_whole(block: Block, first: PatchId? = none) -> Section? {
-  peel(sides_by_patch(block), BitSet().complement(block.patches.size), first)
+  patchwork = Patchwork.new(block)
+  peel(patchwork, patchwork.whole(), first)
 }
 
 test "a single patch needs no seam" {
@@ -27,7 +29,7 @@ test "strips are sewn in the order they're drawn" {
 
 test "a four-patch can't be peeled, but one of its rows can" {
   expect peel_whole(four_patch()) is none
-  expect peel(sides_by_patch(four_patch()), BitSet.of([2, 3]))
+  expect peel(Patchwork.new(four_patch()), BitSet.of([2, 3]))
     == Section { patches: [2, 3], seams: [segment(1, 2, 1, 1)] }
 }
 

@@ -4,7 +4,8 @@ import bitset { BitSet }
 import ./block { Block, PatchId }
 import ./obstacles { is_never_first, must_be_last }
 import ./pattern { letter_of }
-import ./peeling { Side, peel, peel_loose, sides_by_patch }
+import ./patchwork { Patchwork }
+import ./peeling { peel, peel_loose }
 import ./plan { Plan, Section, is_sewable }
 
 pub data Refusal { name: Text, reason: Reason }
@@ -53,7 +54,7 @@ pub fn place_first(block: Block, plan: Plan, names: [Text]) -> Plan {
 
   if names.is_empty() { return plan }  // Checking a large plan again would be slow.
 
-  sides = sides_by_patch(block)
+  patchwork = Patchwork.new(block)
   var sections = copy plan.sections, chosen = Map<Size, Text>()
   for done, name in names {
     invariant every index, earlier in chosen {
@@ -76,7 +77,7 @@ pub fn place_first(block: Block, plan: Plan, names: [Text]) -> Plan {
       fail Refusal { name, reason: :taken(index, earlier) }
     }
 
-    sections[index] = order_from(block, sides, plan.sections[index].patches, id)
+    sections[index] = order_from(block, patchwork, plan.sections[index].patches, id)
       else fail Refusal { name, reason: :no_order(index) }
     chosen[index] = name
   }
@@ -120,7 +121,7 @@ spec fn is_true(reason: Reason, block: Block, plan: Plan, names: [Text], name: [
   }
 }
 
-fn order_from(block: Block, sides: [List<Side>], patches: [PatchId], first: PatchId) -> Section? {
+fn order_from(block: Block, patchwork: Patchwork, patches: [PatchId], first: PatchId) -> Section? {
   claim if result is some(section) {
     has_just(section, patches) and if patches.has(first) { section.patches[0] == first }
   }
@@ -128,8 +129,8 @@ fn order_from(block: Block, sides: [List<Side>], patches: [PatchId], first: Patc
   claim if result is none { is_never_first(block, patches, first) }
 
   piece = BitSet.of(patches)
-  if peel(sides, piece, first) is some(section) { return section }
-  if not must_be_last(block, peel_loose(sides, piece, first).rest, first) {
+  if peel(patchwork, piece, first) is some(section) { return section }
+  if not must_be_last(block, peel_loose(patchwork, piece, first).rest, first) {
     panic("peeling gave up on a patch that may be able to go first")
   }
 

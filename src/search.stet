@@ -6,7 +6,8 @@ import ./dividing { Division, default_effort }
 import ./obstacles {
   are_tangles, has_no_order, is_knot, needs_sections, tangle_rules_out_every_order,
 }
-import ./peeling { Side, peel, peel_loose, sides_by_patch }
+import ./patchwork { Patchwork }
+import ./peeling { peel, peel_loose }
 import ./plan { Join, Plan, Section, is_sewable, is_tangle }
 import ./rows { best_division }
 
@@ -19,7 +20,7 @@ pub data NoOrder { tangles: List<BitSet> }
 pub data Found { plan: Plan, is_fewest: Bool }
 
 type Search {
-  sides: [List<Side>],
+  patchwork: read Patchwork,
   sections: List<Section> = [],
   joins: List<Join> = [],
   tangles: List<BitSet> = [],
@@ -37,10 +38,10 @@ pub fn find_plan(block: Block, effort: Int = default_effort) -> Found {
   // A block is only divided if it can't be sewn on one paper.
   claim if succeeds and result.plan.sections.size > 1 { needs_sections(block) }
 
-  whole = BitSet().complement(block.patches.size)
-  sides = sides_by_patch(block)
-  best = best_division(sides, effort)
-  var search = Search { sides }
+  patchwork = Patchwork.new(block)
+  whole = patchwork.whole()
+  best = best_division(patchwork, effort)
+  var search = Search { patchwork }
   search.assemble(whole, best.division)
   if not search.tangles.is_empty() {
     tangles = search.tangles.sorted_by(tangle => tangle.list())
@@ -52,7 +53,7 @@ pub fn find_plan(block: Block, effort: Int = default_effort) -> Found {
     fail NoOrder { tangles }
   }
 
-  if search.sections.size > 1 and not is_knot(block, peel_loose(sides, whole).rest) {
+  if search.sections.size > 1 and not is_knot(block, peel_loose(patchwork, whole).rest) {
     panic("the search divided a block that may not need it")
   }
 
@@ -64,12 +65,12 @@ pub fn find_plan(block: Block, effort: Int = default_effort) -> Found {
 // Adds the piece's sections, and the joins that put them together.
 fn Search.assemble(edit self, piece: BitSet, division: Division) {
   if division is :section {
-    return @sections.push(peel(@sides, piece) else panic("a section peels"))
+    return @sections.push(peel(@patchwork, piece) else panic("a section peels"))
   }
 
   :cut(seam, left, right) = division else return @tangles.push(piece)
 
-  cut = cut_along(@sides, piece, seam)
+  cut = cut_along(@patchwork, piece, seam)
   start = @sections.size
   @assemble(cut.left, left)
   middle = @sections.size

@@ -4,13 +4,13 @@ import bitset { BitSet }
 import ./block { Block, PatchId }
 import ./cuts { runs_of }
 import ./geometry { Segment, max_coordinate }
-import ./peeling { Side, sides_by_patch }
+import ./patchwork { Patchwork }
 import ./plan { lies_left, lies_right }
 
 const off_grid = "That needs a corner between grid lines"
 
 pub fn explain(block: Block, tangles: [BitSet]) -> Text {
-  sides = sides_by_patch(block)
+  patchwork = Patchwork.new(block)
   var lines: List<Text> = ["this block can't be sewn with straight seams alone"]
   for tangle in tangles {
     lines.push("No straight line divides these patches: {names_of(block, tangle.list())}")
@@ -22,7 +22,7 @@ pub fn explain(block: Block, tangles: [BitSet]) -> Text {
       }
     }
 
-    (span, blockers) = nearest_cut(block, sides, tangle)
+    (span, blockers) = nearest_cut(block, patchwork, tangle)
     lines.push(
       "  Try splitting {names_of(block, blockers)} along the line through {span.from} and {span.to}."
     )
@@ -39,7 +39,7 @@ pub fn explain(block: Block, tangles: [BitSet]) -> Text {
 
 // Returns the first of the seams that would cross the fewest patches if they ran on, and the
 // patches that it would cross.
-fn nearest_cut(block: Block, sides: [List<Side>], tangle: BitSet) -> (Segment, List<PatchId>) {
+fn nearest_cut(block: Block, patchwork: Patchwork, tangle: BitSet) -> (Segment, List<PatchId>) {
   // Once these patches are split, nothing of the group lies across the line. None is split for
   // nothing.
   claim every id: PatchId {
@@ -50,7 +50,7 @@ fn nearest_cut(block: Block, sides: [List<Side>], tangle: BitSet) -> (Segment, L
   }
 
   ids = tangle.list()
-  nearest = runs_of(sides, tangle)
+  nearest = runs_of(patchwork, tangle)
       .min_by(run => ids.count(id => block.patches[id].outline.lies_across(run.span)))
     else panic("a tangle has seams")
   (nearest.span, ids.filter(id => block.patches[id].outline.lies_across(nearest.span)))
