@@ -3,8 +3,8 @@
 import bitset { BitSet }
 import ./block { Block, PatchId }
 import ./obstacles { is_never_first, must_be_last }
-import ./pattern { letter_of }
 import ./patchwork { Patchwork }
+import ./pattern { letter_of }
 import ./peeling { peel, peel_loose }
 import ./plan { Plan, Section, is_sewable }
 

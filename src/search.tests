@@ -1,6 +1,5 @@
 import random
 import ./block { Length, Patch }
-import ./dividing { divide }
 import ./drawing
 import ./fixtures { four_patch, patches_of, pinwheel, segment }
 import ./geometry { Point }
@@ -107,11 +106,12 @@ test "the large samples include blocks of many sections, and with no order" {
   expect outcomes.count(sections => sections is some(count) and count >= 10) >= 10
 }
 
-test "a first search that runs out of effort settles for more sections" {
+test "a budgeted search that runs out of effort settles for more sections" {
   blocks = List
     .filled_by(100, seed => Sample.large(u64(seed)).block())
     .filter(block => tangles_of(block).is_empty())
-  hasty = blocks.sum(block => divide(Patchwork.new(block), 0).division.section_count())
+  hasty =
+    blocks.sum(block => budgeted_search.divide(Patchwork.new(block), 0).division.section_count())
   expect hasty > blocks.sum(block => find_plan(block).plan.sections.size)
 }
 
@@ -123,8 +123,8 @@ test "however early the search stops, it's only sure of the fewest sections if i
   var model = Model.new(sample, :every_line)
   fewest = model.fewest_sections((1 << block.patches.size) - 1) else return
   for effort in [0, 100, 1_000, 10_000] {
-    first = divide(Patchwork.new(block), effort)
-    expect first.division.section_count() == fewest or not first.is_fewest
+    budgeted = budgeted_search.divide(Patchwork.new(block), effort)
+    expect budgeted.division.section_count() == fewest or not budgeted.is_fewest
 
     // A block that's this small is then solved outright.
     found = find_plan(block, effort)
@@ -138,23 +138,23 @@ test "a search with no effort left is still sure, if there was nothing else to t
     "2,0 3,0 3,2 2,2", "0,2 3,2 3,3 0,3",
   ]
 
-  first = divide(Patchwork.new(Block.new(3, 3, patches_of(outlines))), 0)
-  expect first.division.section_count() == 3 and first.is_fewest
+  budgeted = budgeted_search.divide(Patchwork.new(Block.new(3, 3, patches_of(outlines))), 0)
+  expect budgeted.division.section_count() == 3 and budgeted.is_fewest
 }
 
-test "a small block that's too much for the first search still gets the fewest sections" {
+test "a small block that's too much for the budgeted search still gets the fewest sections" {
   set_time_limit(120s)
   block = medallion(rounds: 3, patch_count: 60, seed: 3)
-  first = divide(Patchwork.new(block), default_effort)
+  budgeted = budgeted_search.divide(Patchwork.new(block), default_effort)
   found = find_plan(block)
-  expect found.is_fewest and found.plan.sections.size < first.division.section_count()
+  expect found.is_fewest and found.plan.sections.size < budgeted.division.section_count()
 }
 
-test "the first search's division is only given up for fewer sections" (seed: u64, effort: u16) {
+test "the budgeted search's division is only given up for fewer sections" (seed: u64, effort: u16) {
   patchwork = Patchwork.new(medallion(rounds: 2, patch_count: 30, seed))
-  first = divide(patchwork, effort).division
+  budgeted = budgeted_search.divide(patchwork, effort).division
   best = best_division(patchwork, effort).division
-  expect best == first or best.section_count() < first.section_count()
+  expect best == budgeted or best.section_count() < budgeted.section_count()
 }
 
 fn moved(patch: Patch, move: fn(Point) -> Point) -> Patch {

@@ -41,8 +41,8 @@ awk "$square"' BEGIN {
 }' > wedges
 expect_result wedges 1 "quilt: this block can't be sewn with straight seams alone"
 
-# Alone, this medallion takes all of the first search's effort. Here it's each of 167 rows, and then
-# each of 167 columns.
+# Alone, this medallion takes all of the budgeted search's effort. Here it's each of 167 rows, and
+# then each of 167 columns.
 medallion=$(dirname "$0")/medallion.txt
 expect_result "$medallion" 0 'Block 5185 by 5184: 60 patches in 32 sections.'
 awk '/^block/ { height = $3; print "block", $2, 167 * height }

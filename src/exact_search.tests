@@ -1,10 +1,10 @@
 import ./block { Block, Length }
-import ./dividing { default_effort, divide }
+import ./budgeted_search { default_effort }
 import ./model { Model }
 import ./patchwork { Patchwork }
 import ./samples { Sample, medallion, shaved_block, slashed_block }
 
-fn count_for(block: Block) -> Int? { fewest_sections(Patchwork.new(block))?.section_count() }
+fn count_for(block: Block) -> Int? { divide(Patchwork.new(block))?.section_count() }
 
 test "the fewest sections agree with the model" (seed: u64) {
   sample = Sample.large(seed)
@@ -14,7 +14,7 @@ test "the fewest sections agree with the model" (seed: u64) {
 }
 
 fn expect_same_as_every_cut(block: Block) {
-  full = divide(Patchwork.new(block), 100 * default_effort)
+  full = budgeted_search.divide(Patchwork.new(block), 100 * default_effort)
   expect full.is_fewest and count_for(block) == full.division.section_count()
 }
 

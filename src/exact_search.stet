@@ -1,8 +1,9 @@
-// Finds the very fewest sections for a small block, quickly enough to do so for every row of a
-// large one. It keeps each set in one word, and only tries the cuts that can help.
+// Always finds the fewest sections for a small block, quickly enough to do so for every row of a
+// large one. It keeps each set in one word, and only tries the cuts that can help. It's tested
+// against the budgeted search, so keep the two separate.
 import bitset { BitSet }
 import ./cuts { cuts_of, reaches_right_of, runs_of }
-import ./dividing { Division }
+import ./division { Division }
 import ./geometry { Point, Segment }
 import ./patchwork { Patchwork }
 
@@ -32,7 +33,7 @@ type Solver {
 }
 
 // The block mustn't have a tangle. Returns none if it's too large.
-pub fn fewest_sections(patchwork: Patchwork) -> Division? {
+pub fn divide(patchwork: Patchwork) -> Division? {
   claim (result is none) == (patchwork.patch_count() > 60)
 
   if patchwork.patch_count() > max_patches { return none }

@@ -1,6 +1,8 @@
-// Chooses the cuts that divide a block into the fewest sections.
+// Looks for the cuts that divide a block of any size into few sections, within a budget of effort.
+// They're only sure to be the fewest if it doesn't have to stop early.
 import bitset { BitSet }
 import ./cuts { Cut, cuts_of, middle_cut }
+import ./division { Division, Proposal }
 import ./geometry { Segment }
 import ./patchwork { Patchwork }
 import ./peeling { peel }
@@ -10,25 +12,6 @@ import ./peeling { peel }
 // sections, but never an order. Effort counts the patches that are looked at, and not the time, so
 // that a drawing always gets the same pattern.
 pub const default_effort = 10_000_000
-
-// How a piece is divided. Its earliest patch is on the left of a cut. No patch is named, so a row
-// can be divided as if it were a block of its own.
-pub type Division = section | tangle | cut(seam: Segment, left: Division, right: Division)
-
-pub fn Division.section_count(self) -> Int {
-  if self is :cut(_, left, right) { left.section_count() + right.section_count() } else { 1 }
-}
-
-pub fn Division.has_tangle(self) -> Bool {
-  match self {
-    :section => false
-    :tangle => true
-    :cut(_, left, right) => left.has_tangle() or right.has_tangle()
-  }
-}
-
-// `is_fewest` is true if no division can have fewer sections.
-pub data Proposal { division: Division, is_fewest: Bool }
 
 pub fn divide(patchwork: Patchwork, effort: Int) -> Proposal {
   var divider = Divider.new(patchwork, effort)
