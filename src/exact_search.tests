@@ -1,15 +1,13 @@
 import ./block { Block, Length }
 import ./budgeted_search { default_effort }
-import ./model { Model }
-import ./patchwork { Patchwork }
+import ./model { fewest_sections_of }
 import ./samples { Sample, medallion, shaved_block, slashed_block }
 
 fn count_for(block: Block) -> Int? { divide(Patchwork.new(block))?.section_count() }
 
 test "the fewest sections agree with the model" (seed: u64) {
   sample = Sample.large(seed)
-  var model = Model.new(sample, :every_line)
-  fewest = model.fewest_sections((1 << sample.outlines.size) - 1) else return
+  fewest = fewest_sections_of(sample) else return
   expect count_for(sample.block()) == fewest
 }
 

@@ -119,6 +119,12 @@ pub fn Model.fewest_sections(edit self, piece: Int) -> Int? {
   counts.min()
 }
 
+// The same, for the whole of a sample of any size.
+pub fn fewest_sections_of(sample: Sample) -> Int? {
+  var model = Model.new(sample, :every_line)
+  model.fewest_sections((1 << sample.outlines.size) - 1)
+}
+
 // Returns the groups that are left when every seam that could have been last is unpicked.
 pub fn Model.stuck_groups(self, piece: Int) -> List<List<Size>> {
   if is_single(piece) { return [] }

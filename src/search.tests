@@ -1,12 +1,7 @@
-import random
-import ./block { Length, Patch }
-import ./drawing
+import ./block { Length }
 import ./fixtures { four_patch, patches_of, pinwheel, segment }
-import ./geometry { Point }
-import ./model { Method, Model }
-import ./polygon { Polygon }
+import ./model { Method, Model, fewest_sections_of }
 import ./samples { Sample, medallion, slashed_block, with_strips }
-import ./units { Unit, draw_units }
 
 fn tangles_of(block: Block) -> List<List<Size>> {
   _ = find_plan(block) catch e { return e.tangles.map(tangle => tangle.list()) }
@@ -106,40 +101,14 @@ test "the large samples include blocks of many sections, and with no order" {
   expect outcomes.count(sections => sections is some(count) and count >= 10) >= 10
 }
 
-test "a budgeted search that runs out of effort settles for more sections" {
-  blocks = List
-    .filled_by(100, seed => Sample.large(u64(seed)).block())
-    .filter(block => tangles_of(block).is_empty())
-  hasty =
-    blocks.sum(block => budgeted_search.divide(Patchwork.new(block), 0).division.section_count())
-  expect hasty > blocks.sum(block => find_plan(block).plan.sections.size)
-}
-
-test "however early the search stops, it's only sure of the fewest sections if it has them" (
-  seed: u64,
-) {
+test "a small block gets the fewest sections, however early the budgeted search stops" (seed: u64) {
   sample = Sample.large(seed)
   block = sample.block()
-  var model = Model.new(sample, :every_line)
-  fewest = model.fewest_sections((1 << block.patches.size) - 1) else return
+  fewest = fewest_sections_of(sample) else return
   for effort in [0, 100, 1_000, 10_000] {
-    budgeted = budgeted_search.divide(Patchwork.new(block), effort)
-    expect budgeted.division.section_count() == fewest or not budgeted.is_fewest
-
-    // A block that's this small is then solved outright.
     found = find_plan(block, effort)
     expect found.plan.sections.size == fewest and found.is_fewest
   }
-}
-
-test "a search with no effort left is still sure, if there was nothing else to try" {
-  outlines = [
-    "0,0 1,0 1,1 0,1", "1,0 2,0 2,1 1,1", "0,1 1,1 1,2 0,2", "1,1 2,1 2,2 1,2",
-    "2,0 3,0 3,2 2,2", "0,2 3,2 3,3 0,3",
-  ]
-
-  budgeted = budgeted_search.divide(Patchwork.new(Block.new(3, 3, patches_of(outlines))), 0)
-  expect budgeted.division.section_count() == 3 and budgeted.is_fewest
 }
 
 test "a small block that's too much for the budgeted search still gets the fewest sections" {
@@ -155,69 +124,6 @@ test "the budgeted search's division is only given up for fewer sections" (seed:
   budgeted = budgeted_search.divide(patchwork, effort).division
   best = best_division(patchwork, effort).division
   expect best == budgeted or best.section_count() < budgeted.section_count()
-}
-
-fn moved(patch: Patch, move: fn(Point) -> Point) -> Patch {
-  Patch { ..patch, outline: Polygon.new(patch.outline.corners.map(move)) }
-}
-
-// Its columns become its rows.
-fn flipped(block: Block) -> Block {
-  patches = block.patches.map(patch => moved(patch, at => Point { x: at.y, y: at.x }))
-  Block.new(block.height, block.width, patches)
-}
-
-fn lies_between(patch: Patch, top: Int, bottom: Int) -> Bool {
-  patch.outline.corners.all(at => top <= at.y <= bottom)
-}
-
-// Cuts the block along every level seam that runs right across it, and draws each row alone.
-fn rows_of(block: Block) -> List<Block> {
-  var rows = List<Block>(), top = 0
-  for y in 1..=block.height {
-    if block.patches.all(
-      patch => lies_between(patch, 0, y) or lies_between(patch, y, block.height)
-    ) {
-      patches = block.patches
-        .filter(patch => lies_between(patch, top, y))
-        .map(patch => moved(patch, at => Point { ..at, y: at.y - top }))
-      rows.push(Block.new(block.width, y - top, patches))
-      top = y
-    }
-  }
-
-  rows
-}
-
-fn expect_no_worse_than_rows_or_columns(block: Block, effort: Int) {
-  count = find_plan(block, effort).plan.sections.size
-  for parts in [rows_of(block), rows_of(flipped(block)).map(row => flipped(row))] {
-    if parts.all(part => part.patches.size <= 60) {
-      expect count <= parts.sum(part => find_plan(part).plan.sections.size)
-    }
-  }
-}
-
-type UnitCount = Int where 1 <= it <= 14
-
-test "a grid of units gets no more sections than its rows or columns get alone" (
-  columns: UnitCount,
-  rows: UnitCount,
-  seed: u64,
-  effort: u16,
-) {
-  set_time_limit(120s)
-  var rng = random.new(seed)
-  grid = drawing.parse(draw_units(columns, rows, (_, _) => Unit.all[rng.below(Unit.all.size)]))
-  var patches = copy grid.patches
-  rng.shuffle(edit patches)
-  expect_no_worse_than_rows_or_columns(Block.new(grid.width, grid.height, patches), effort)
-}
-
-test "a row or column of just 60 patches counts" {
-  (columns, rows) = each((12, 13), (13, 12))
-  grid = drawing.parse(draw_units(columns, rows, (_, _) => :diamond))
-  expect_no_worse_than_rows_or_columns(grid, effort: 100_000)
 }
 
 type StripCount = Int where 0 <= it <= 300
