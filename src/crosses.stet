@@ -28,9 +28,9 @@ table Attempt   | max_move: Int | avoids_lines: Bool | stays_near: Bool | avoids
 }
 
 // Where a row or a column meets the one before it. The first and last are the picture's edges.
-type Border { spans: [Span], index: Int }
+type SheetBoundary { spans: [Span], index: Int }
 
-type Corner { is_turned: Bool, across: Border, down: Border }
+type Corner { is_turned: Bool, across: SheetBoundary, down: SheetBoundary }
 
 // Returns the square that each cross stands in.
 pub fn place(
@@ -42,8 +42,8 @@ pub fn place(
   for (row, column) in overlap_ends(tiling) {
     corner = Corner {
       is_turned: tiling.is_turned,
-      across: Border { spans: tiling.columns, index: column },
-      down: Border { spans: tiling.rows, index: row },
+      across: SheetBoundary { spans: tiling.columns, index: column },
+      down: SheetBoundary { spans: tiling.rows, index: row },
     }
 
     cross = corner.best_square(crosses, has_label, has_line)
@@ -94,13 +94,13 @@ fn Corner.is_near(self, square: Window) -> Bool {
   @across.is_near(square.across) and @down.is_near(square.down)
 }
 
-fn Border.is_near(self, room: Span) -> Bool {
+fn SheetBoundary.is_near(self, room: Span) -> Bool {
   (@index == 0 or room.middle() > @spans[@index - 1].middle())
     and (@index == @spans.size or room.middle() < @spans[@index].middle())
 }
 
-// Returns none unless the cross would be whole on both sides of the border.
-fn Border.room_after(self, move: Int) -> Span? {
+// Returns none unless the cross would be whole on both sides of the boundary.
+fn SheetBoundary.room_after(self, move: Int) -> Span? {
   center = @best_place() + move
   room = Span { start: center - reach, end: center + reach }
   for index in [@index - 1, @index] {
@@ -111,7 +111,7 @@ fn Border.room_after(self, move: Int) -> Span? {
 }
 
 // The last span may be little more than its overlap, and still needs a cross toward each end.
-fn Border.best_place(self) -> Int {
+fn SheetBoundary.best_place(self) -> Int {
   if @index == 0 { return inset }
   next = @spans.get(@index) else return @spans[@index - 1].end - inset
   next.start + min(overlap / 2, (next.end - next.start) / 4)

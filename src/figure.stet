@@ -3,8 +3,8 @@ import markup
 import ./crosses { arm_length }
 import ./geometry { Point }
 import ./labels { PlacedLabel, Pointer, Target }
-import ./paper { Disc, Outline, Position, Rectangle, Stroke }
 import ./pattern { Pattern, PatternPatch, PatternSection }
+import ./picture_geometry { Disc, Outline, Position, Rectangle, Stroke }
 import ./polygon { sides_of }
 import ./tiling { Paper, Tiling, Window }
 
@@ -12,7 +12,7 @@ import ./tiling { Paper, Tiling, Window }
 pub const inch = 100.0
 const seam_allowance = 25.0
 const margin = 28.0
-const overview_size = 300.0
+const front_view_size = 300.0
 const heading_height = 200.0  // what an enlarged front view leaves for the text above it
 
 // An allowance that reaches no farther than this onto a sheet only touches its edge.
@@ -30,10 +30,10 @@ pub type Figure { left: F64, top: F64, width: F64, height: F64, shapes: List<Htm
 pub type Foundation { edges: Rectangle, outlines: List<Outline>, labels: List<PlacedLabel> }
 
 // The front view, and the indexes of the sections that have no label on it, in order.
-pub data Overview { figure: Figure, is_enlarged: Bool, unlabeled: List<Size> }
+pub data FrontView { figure: Figure, is_enlarged: Bool, unlabeled: List<Size> }
 
-pub fn overview(pattern: Pattern, paper: Paper) -> Overview {
-  usual = View.from_front(pattern, overview_size, overview_size)
+pub fn FrontView.new(pattern: Pattern, paper: Paper) -> FrontView {
+  usual = View.from_front(pattern, front_view_size, front_view_size)
   is_enlarged =
     pattern.sections.any(section => section.patches.any(patch => usual.target(patch).is_thin()))
   view = if is_enlarged {
@@ -59,7 +59,7 @@ pub fn overview(pattern: Pattern, paper: Paper) -> Overview {
   }
 
   edges = with_margins(F64(pattern.width) * view.down, F64(pattern.height) * view.down)
-  Overview { figure: Figure.new(edges, shapes), is_enlarged, unlabeled }
+  FrontView { figure: Figure.new(edges, shapes), is_enlarged, unlabeled }
 }
 
 pub fn Foundation.new(section: PatternSection, scale: F64) -> Foundation {

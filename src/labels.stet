@@ -1,7 +1,7 @@
 // Places the labels in a picture. Those that can't be read inside their patches stand in slots
 // along the outside of a frame round the section. Their pointers stay inside the frame, so none can
 // run through a moved label.
-import ./paper { Disc, Position, Rectangle, Stroke }
+import ./picture_geometry { Disc, Position, Rectangle, Stroke }
 
 // Sizes are hundredths of an inch, and are printed with two decimals. Six points is 8.333, so the
 // smallest size that's legible is one that's printed as 8.34.
@@ -31,16 +31,16 @@ pub data Pointer { start: Position, dot: Disc }
 pub data Target { text: Text, room: Disc, sides: List<Stroke> }
 
 // Each side has the direction that leads out of the frame.
-table Side | across: F64 | down: F64 {
-  top      | 0.0         | -1.0
-  bottom   | 0.0         | 1.0
-  left     | -1.0        | 0.0
-  right    | 1.0         | 0.0
+table FrameSide | across: F64 | down: F64 {
+  top           | 0.0         | -1.0
+  bottom        | 0.0         | 1.0
+  left          | -1.0        | 0.0
+  right         | 1.0         | 0.0
 }
 
 // Slots are numbered from the top or the left. They're never listed, since a very large section has
 // billions of them.
-data Slot { side: Side, number: Int }
+data Slot { side: FrameSide, number: Int }
 
 type Frame { edges: Rectangle, slot_width: F64, taken: Set<Slot> = Set() }
 
@@ -194,7 +194,7 @@ fn Target.dot(self) -> Disc {
 // A crowded frame grows toward the shape of a sheet of paper, until half its slots are spare.
 fn Frame.new(bounds: Rectangle, slot_width: F64, label_count: Int) -> Frame {
   var frame = Frame { edges: bounds.padded(standoff, standoff), slot_width }
-  while Side.all.sum(side => frame.slot_count(side)) < 2 * label_count {
+  while FrameSide.all.sum(side => frame.slot_count(side)) < 2 * label_count {
     is_narrow = frame.edges.width() < 0.7 * frame.edges.height()
     frame.edges = if is_narrow {
       frame.edges.padded(gap, 0.0)
@@ -206,10 +206,10 @@ fn Frame.new(bounds: Rectangle, slot_width: F64, label_count: Int) -> Frame {
   frame
 }
 
-fn Side.is_level(self) -> Bool { self is :top | :bottom }
+fn FrameSide.is_level(self) -> Bool { self is :top | :bottom }
 
 // Returns how many whole slots of a side come before this place.
-fn Frame.slots_before(self, side: Side, place: Position) -> Int {
+fn Frame.slots_before(self, side: FrameSide, place: Position) -> Int {
   slots = if side.is_level() {
     (place.x - @edges.left) / @slot_width
   } else {
@@ -219,7 +219,7 @@ fn Frame.slots_before(self, side: Side, place: Position) -> Int {
   slots.to_int() else panic("a section that's so large has no thin patch")
 }
 
-fn Frame.slot_count(self, side: Side) -> Int {
+fn Frame.slot_count(self, side: FrameSide) -> Int {
   @slots_before(side, Position { x: @edges.right, y: @edges.bottom })
 }
 
@@ -238,7 +238,7 @@ fn Frame.start_of(self, slot: Slot) -> Position {
 // Looks both ways along each side, for at most `reach` slots each way. The nearest comes first.
 fn Frame.free_slots_near(self, place: Position, reach: Int) -> List<Slot> {
   var slots = List<Slot>()
-  for side in Side.all {
+  for side in FrameSide.all {
     count = @slot_count(side)
     opposite = @slots_before(side, place)
     for (first, step) in [(opposite, 1), (opposite - 1, -1)] {

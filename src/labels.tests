@@ -1,13 +1,13 @@
 // Reads each section's picture back, and follows its labels to their patches. Lengths are inches.
 import ./block { Block, Length }
 import ./drawing
+import ./page { Inches }
 import ./pattern { Pattern }
 import ./printout {
   Dot, Label, Line, Picture, Place, box_of, gap_between, outlines_in, tolerance_at, whole_pictures,
 }
 import ./samples { slashed_block, with_strips }
 import ./search { find_plan }
-import ./sheet { Inches }
 
 const whiskers: Str = embed "../examples/whiskers.txt"
 const house: Str = embed "../examples/house.txt"

@@ -6,12 +6,12 @@ import io
 import system
 import ./block { Block }
 import ./drawing
+import ./page { Inches, Page }
 import ./pattern { Pattern }
 import ./plan { Plan }
 import ./renumbering { are_first, place_first }
 import ./report
 import ./search
-import ./sheet { Inches }
 import ./tiling { Paper, Tiling, max_sheets }
 import ./trouble
 
@@ -62,7 +62,7 @@ fn holds_drawing(path: Path, input: [u8]) -> Bool {
 fn may_replace(path: Path) -> Bool {
   if io.stat(path)?.kind != :file { return true }
 
-  opening = sheet.opening.text().bytes
+  opening = page.opening.text().bytes
   var start = List.filled(opening.size, u8(0))
   size = io.open(path).read_at(0, edit start) catch _ { return false }
   size == 0 or start[..size] == opening
@@ -93,7 +93,7 @@ fn run(options: Options) {
   claim never uses files except [files.read, io.save]
 
   // Nothing is saved if a section has too many sheets.
-  claim before io.save(_, _) { sheet.page returned _ }
+  claim before io.save(_, _) { Page.new returned _ }
 
   // The one save comes after looking at what's there. If that's a regular file, what was read of it
   // shows that it's empty or is a page.
@@ -107,7 +107,7 @@ fn run(options: Options) {
 
   // In any pattern that's printed or put on a page, each patch that's named is number 1.
   claim before report.text(pattern, _) { puts_first(pattern, options.first) }
-  claim before sheet.page(pattern, _, _) { puts_first(pattern, options.first) }
+  claim before Page.new(pattern, _, _) { puts_first(pattern, options.first) }
 
   // A `--first` that can't be used leaves nothing saved and nothing printed.
   claim before io.save(_, _) { place_first returned _ }
@@ -134,7 +134,7 @@ fn run(options: Options) {
   var tilings = List<Tiling>()
   if options.html is some(html) {
     width = options.width else default_width
-    page = sheet.page(pattern, width, options.paper else default_paper) catch e {
+    page = Page.new(pattern, width, options.paper else default_paper) catch e {
       stop(:bad_input, "section {e.letter} would spread over more than {max_sheets} sheets")
     }
 

@@ -1,8 +1,8 @@
 // Reads a saved page back, and measures it as a ruler would measure the printed paper.
 import html
 import ./figure { Foundation }
+import ./page { Inches }
 import ./pattern { Pattern }
-import ./sheet { Inches }
 
 // Inches from a picture's origin.
 pub data Place { x: F64, y: F64 }

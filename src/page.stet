@@ -1,6 +1,6 @@
 // The pattern as a page to print at its true size, and to sew on.
 import markup
-import ./figure { Figure, Foundation, inch, overview }
+import ./figure { Figure, Foundation, FrontView, inch }
 import ./pattern { Pattern, PatternSection }
 import ./report
 import ./tiling { Paper, Tiling }
@@ -28,7 +28,7 @@ pub data Page { html: Html, tilings: List<Tiling> }
 
 pub data TooManySheets { letter: Text }
 
-pub fn page(pattern: Pattern, finished_width: Inches, paper: Paper) -> Page {
+pub fn Page.new(pattern: Pattern, finished_width: Inches, paper: Paper) -> Page {
   scale = F64(finished_width.units) / 1000.0 * inch / F64(pattern.width)
   var sections = List<Html>(), tilings = List<Tiling>()
   for section in pattern.sections {
@@ -74,7 +74,7 @@ table size_style(paper: Paper) -> Html {
 }
 
 fn front_part(pattern: Pattern, paper: Paper) -> Html {
-  front = overview(pattern, paper)
+  front = FrontView.new(pattern, paper)
   note: Html = if front.is_enlarged { "<p>This picture isn't for sewing on.</p>\n" } else { "" }
   var lines = List<Html>()
   for index in front.unlabeled {

@@ -9,7 +9,7 @@ import ./units { draw_units }
 
 fn page_for(text: Str, finished_width: Inches, paper: Paper = :letter) -> Text {
   block = drawing.parse(text)
-  page(Pattern.new(block, find_plan(block).plan), finished_width, paper).html.into_text()
+  Page.new(Pattern.new(block, find_plan(block).plan), finished_width, paper).html.into_text()
 }
 
 const house: Str = embed "../examples/house.txt"
@@ -261,7 +261,7 @@ fn expect_true_page(block: Block, finished_width: Inches) {
     all_labels.append(labels)
   }
 
-  saved = page(pattern, finished_width, :letter) catch TooManySheets(_) { return }
+  saved = Page.new(pattern, finished_width, :letter) catch TooManySheets(_) { return }
   printout = Printout.new(saved.html.text())
   for index, section in pattern.sections {
     expect printout.headings[index] == "Section {section.letter}"
@@ -291,7 +291,7 @@ test "any block's page measures true" (
 
 fn expect_findable_sections(block: Block, paper: Paper) {
   plan = find_plan(block).plan
-  saved = page(Pattern.new(block, plan), 0.001, paper) catch TooManySheets(_) { return }
+  saved = Page.new(Pattern.new(block, plan), 0.001, paper) catch TooManySheets(_) { return }
   expect_front_view(Printout.new(saved.html.text()), block, plan, paper)
 }
 
