@@ -1,66 +1,21 @@
-// Draws the pictures on a page: the block's front view, and each section's foundation.
+// Draws each section's foundation, and writes a picture as SVG.
 import markup
 import ./crosses { arm_length }
-import ./geometry { Point }
-import ./labels { PlacedLabel, Pointer, Target }
-import ./pattern { Pattern, PatternPatch, PatternSection }
-import ./picture_geometry { Disc, Outline, Position, Rectangle, Stroke }
-import ./polygon { sides_of }
+import ./labels { PlacedLabel, Pointer }
+import ./pattern { PatternSection }
+import ./picture_geometry { Outline, Position, Rectangle, hundredths, inch, ten_thousandths }
 import ./tiling { Paper, Tiling, Window }
+import ./view { View, margin, with_margins }
 
-// Pictures are measured in hundredths of an inch.
-pub const inch = 100.0
 const seam_allowance = 25.0
-const margin = 28.0
-const front_view_size = 300.0
-const heading_height = 200.0  // what an enlarged front view leaves for the text above it
 
 // An allowance that reaches no farther than this onto a sheet only touches its edge.
 const hairline = 1.0e-6
-
-const tints: List<Text> = ["#f6d6d0", "#d3e5f5", "#dcecc9", "#f9ebbd", "#e2d7f0", "#cdebe4"]
-
-// Places the pattern's points in a picture. `origin` goes at the top left margin, and a negative
-// `across` flips the picture.
-data View { origin: Point, across: F64, down: F64 }
 
 pub type Figure { left: F64, top: F64, width: F64, height: F64, shapes: List<Html> }
 
 // A section's picture, before it's drawn.
 pub type Foundation { edges: Rectangle, outlines: List<Outline>, labels: List<PlacedLabel> }
-
-// The front view, and the indexes of the sections that have no label on it, in order.
-pub data FrontView { figure: Figure, is_enlarged: Bool, unlabeled: List<Size> }
-
-pub fn FrontView.new(pattern: Pattern, paper: Paper) -> FrontView {
-  usual = View.from_front(pattern, front_view_size, front_view_size)
-  is_enlarged =
-    pattern.sections.any(section => section.patches.any(patch => usual.target(patch).is_thin()))
-  view = if is_enlarged {
-    width = hundredths(paper.width) - 2.0 * margin
-    View.from_front(pattern, width, hundredths(paper.height) - heading_height - 2.0 * margin)
-  } else {
-    usual
-  }
-
-  var shapes = List<Html>(), unlabeled = List<Size>()
-  for index, section in pattern.sections {
-    var has_label = false
-    for patch in section.patches {
-      shapes.push(patch_part(view.outline(patch), tints[index % tints.size]))
-      target = view.target(patch)
-      if not target.is_thin() {
-        shapes.push(label_part(target.label_inside()))
-        has_label = true
-      }
-    }
-
-    if not has_label { unlabeled.push(index) }
-  }
-
-  edges = with_margins(F64(pattern.width) * view.down, F64(pattern.height) * view.down)
-  FrontView { figure: Figure.new(edges, shapes), is_enlarged, unlabeled }
-}
 
 pub fn Foundation.new(section: PatternSection, scale: F64) -> Foundation {
   (low, high) = section.bounds()
@@ -91,9 +46,6 @@ pub fn Foundation.tiling(self, paper: Paper) -> Tiling? {
   height = try ten_thousandths(@edges.height())
   tiling.arrange(width, height, paper, window => @cropped(window).is_blank())
 }
-
-// Returns none for a length of billions of miles.
-fn ten_thousandths(length: F64) -> Int? { (length * 100.0).round().to_int() }
 
 // Returns a figure for each of the tiling's sheets.
 pub fn Foundation.sheet_figures(self, tiling: Tiling) -> List<Figure> {
@@ -152,9 +104,7 @@ fn Foundation.area_of(self, window: Window) -> Rectangle {
   }
 }
 
-fn hundredths(length: Int) -> F64 { F64(length) / 100.0 }
-
-fn Figure.new(edges: Rectangle, take shapes: List<Html>) -> Figure {
+pub fn Figure.new(edges: Rectangle, take shapes: List<Html>) -> Figure {
   Figure {
     left: rounded(edges.left),
     top: rounded(edges.top),
@@ -187,10 +137,6 @@ pub fn Figure.svg(self) -> Html {
     """
 }
 
-fn with_margins(width: F64, height: F64) -> Rectangle {
-  Rectangle { left: 0.0, top: 0.0, right: width + 2.0 * margin, bottom: height + 2.0 * margin }
-}
-
 fn points_of(outline: Outline) -> Text {
   outline.sides.map(side => "{side.from.x.to_fixed(2)},{side.from.y.to_fixed(2)}").join(" ")
 }
@@ -199,11 +145,11 @@ fn allowance_part(outline: Outline) -> Html {
   "<polygon points=\"{points_of(outline)}\" fill=\"none\" stroke=\"#ccc\" stroke-width=\"{2.0 * seam_allowance}\"/>\n"
 }
 
-fn patch_part(outline: Outline, fill: Str) -> Html {
+pub fn patch_part(outline: Outline, fill: Str) -> Html {
   "<polygon points=\"{points_of(outline)}\" fill=\"{fill}\" stroke=\"black\"/>\n"
 }
 
-fn label_part(label: PlacedLabel) -> Html {
+pub fn label_part(label: PlacedLabel) -> Html {
   PlacedLabel { text, middle, size, .. } = label
   baseline = middle.y + size * 0.35
   pointer: Html = if label.pointer is some(line) { pointer_part(line) } else { "" }
@@ -227,44 +173,4 @@ fn cross_part(center: Position) -> Html {
   level = "M {(x - arm).to_fixed(2)} {y.to_fixed(2)} h {2.0 * arm}"
   upright = "M {x.to_fixed(2)} {(y - arm).to_fixed(2)} v {2.0 * arm}"
   "<path class=\"cross\" d=\"{level} {upright}\" fill=\"none\" stroke=\"#06c\"/>\n"
-}
-
-// Shows the whole block as it was drawn, as large as fits this width and height.
-fn View.from_front(pattern: Pattern, width: F64, height: F64) -> View {
-  scale = min(width / F64(pattern.width), height / F64(pattern.height))
-  View { origin: Point { x: pattern.width, y: 0 }, across: -scale, down: scale }
-}
-
-fn View.place(self, point: Point) -> Position {
-  Position {
-    x: margin + F64(point.x - @origin.x) * @across,
-    y: margin + F64(point.y - @origin.y) * @down,
-  }
-}
-
-fn View.outline(self, patch: PatternPatch) -> Outline {
-  sides = sides_of(patch.corners)
-  Outline { sides: sides.map(side => Stroke { from: @place(side.from), to: @place(side.to) }) }
-}
-
-// The room for a label reaches from the mean of the corners to the nearest side. That's inside the
-// patch, because every patch that can be sewn is convex.
-fn View.target(self, patch: PatternPatch) -> Target {
-  count = F64(patch.corners.size)
-  x = patch.corners.sum(corner => @place(corner).x) / count
-  y = patch.corners.sum(corner => @place(corner).y) / count
-
-  var radius = F64.infinity()
-  for side in sides_of(patch.corners) {
-    from = @place(side.from)
-    across = F64(side.to.x - side.from.x) * @across.sign()
-    down = F64(side.to.y - side.from.y)
-    radius = min(radius, (across * (y - from.y) - down * (x - from.x)).abs() / across.hypot(down))
-  }
-
-  Target {
-    text: patch.label,
-    room: Disc { center: Position { x, y }, radius },
-    sides: @outline(patch).sides,
-  }
 }

@@ -1,7 +1,9 @@
 // The pattern as a page to print at its true size, and to sew on.
 import markup
-import ./figure { Figure, Foundation, FrontView, inch }
+import ./figure { Figure, Foundation }
+import ./front_view { FrontView }
 import ./pattern { Pattern, PatternSection }
+import ./picture_geometry { inch }
 import ./report
 import ./tiling { Paper, Tiling }
 

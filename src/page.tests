@@ -61,6 +61,11 @@ test "a label is in the middle of its patch, and large enough to read" {
   expect page.contains(`<text x="378.00" y="233.60" font-size="16.00">A2</text>`)
 }
 
+test "a label whose size is just between two printed values keeps the one that it has had" {
+  halves = "block 4 3\na: 0,0 4,0 0,3\nb: 4,0 4,3 0,3"
+  expect page_for(halves, 0.345).count(`font-size="8.63"`) == 2
+}
+
 // The space between a picture's edge and its patches, in inches.
 const blank_edge = 0.28
 

@@ -1,5 +1,7 @@
 // Geometry in a picture, in hundredths of an inch. x runs to the right, and y runs down.
 
+pub const inch = 100.0
+
 pub data Position { x: F64, y: F64 }
 
 pub data Stroke { from: Position, to: Position }
@@ -10,6 +12,12 @@ pub data Outline { sides: List<Stroke> }
 pub data Disc { center: Position, radius: F64 }
 
 pub data Rectangle { left: F64, top: F64, right: F64, bottom: F64 }
+
+// Converts from the ten-thousandths of an inch that paper and sheets are measured in.
+pub fn hundredths(length: Int) -> F64 { F64(length) / 100.0 }
+
+// Returns none for a length of billions of miles.
+pub fn ten_thousandths(length: F64) -> Int? { (length * 100.0).round().to_int() }
 
 pub fn Position.distance_to(self, other: Position) -> F64 {
   ((other.x - @x).powi(2) + (other.y - @y).powi(2)).sqrt()
