@@ -42,7 +42,7 @@ pub fn FrontView.new(pattern: Pattern, paper: Paper) -> FrontView {
   }
 
   edges = with_margins(F64(pattern.width) * view.down, F64(pattern.height) * view.down)
-  FrontView { figure: Figure.new(edges, shapes), is_enlarged, unlabeled }
+  FrontView { figure: Figure { edges, shapes }, is_enlarged, unlabeled }
 }
 
 // Shows the whole block as it was drawn, as large as fits this width and height.

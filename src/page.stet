@@ -1,6 +1,8 @@
 // The pattern as a page to print at its true size, and to sew on.
 import markup
-import ./figure { Figure, Foundation }
+import ./cropping { sheet_figures, tiling_for }
+import ./figure { Figure }
+import ./foundation { Foundation }
 import ./front_view { FrontView }
 import ./pattern { Pattern, PatternSection }
 import ./picture_geometry { inch }
@@ -35,8 +37,8 @@ pub fn Page.new(pattern: Pattern, finished_width: Inches, paper: Paper) -> Page 
   var sections = List<Html>(), tilings = List<Tiling>()
   for section in pattern.sections {
     foundation = Foundation.new(section, scale)
-    tiling = foundation.tiling(paper) else fail TooManySheets { letter: section.letter }
-    sections.push(section_part(section, tiling, foundation.sheet_figures(tiling)))
+    tiling = tiling_for(foundation, paper) else fail TooManySheets { letter: section.letter }
+    sections.push(section_part(section, tiling, sheet_figures(foundation, tiling)))
     tilings.push(tiling)
   }
 

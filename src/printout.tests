@@ -1,6 +1,6 @@
 // Reads a saved page back, and measures it as a ruler would measure the printed paper.
 import html
-import ./figure { Foundation }
+import ./foundation { Foundation }
 import ./page { Inches }
 import ./pattern { Pattern }
 
