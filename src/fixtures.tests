@@ -1,7 +1,16 @@
 // Helpers that the tests of several modules share.
 import ./block { Block, Patch }
 import ./geometry { Point, Segment }
+import ./pattern { Pattern }
 import ./polygon { Polygon }
+import ./search { find_plan }
+
+pub const beach: Str = embed "../examples/beach.txt"
+pub const goose: Str = embed "../examples/goose.txt"
+pub const halves: Str = embed "../examples/halves.txt"
+pub const house: Str = embed "../examples/house.txt"
+pub const partial_seam: Str = embed "../examples/partial-seam.txt"
+pub const whiskers: Str = embed "../examples/whiskers.txt"
 
 pub fn segment(from_x: Int, from_y: Int, to_x: Int, to_y: Int) -> Segment {
   Segment { from: Point { x: from_x, y: from_y }, to: Point { x: to_x, y: to_y } }
@@ -22,6 +31,8 @@ pub fn patches_of(outlines: [Str]) -> List<Patch> {
     outline: Polygon.new(points(outlines[id])),
   })
 }
+
+pub fn pattern_of(block: Block) -> Pattern { Pattern.new(block, find_plan(block).plan) }
 
 // p0 p1
 // p2 p3

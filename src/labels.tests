@@ -1,20 +1,17 @@
 // Reads each section's picture back, and follows its labels to their patches. Lengths are inches.
 import ./block { Block, Length }
 import ./drawing
+import ./fixtures { house, pattern_of, whiskers }
 import ./page { Inches }
-import ./pattern { Pattern }
 import ./printout {
   Dot, Label, Line, Picture, Place, box_of, gap_between, outlines_in, tolerance_at, whole_pictures,
 }
 import ./samples { slashed_block, with_strips }
-import ./search { find_plan }
 
-const whiskers: Str = embed "../examples/whiskers.txt"
-const house: Str = embed "../examples/house.txt"
 const six_points = 6.0 / 72.0
 
 fn sections_of(block: Block, finished_width: Inches) -> List<Picture> {
-  whole_pictures(Pattern.new(block, find_plan(block).plan), finished_width)
+  whole_pictures(pattern_of(block), finished_width)
 }
 
 // The label that a patch would have if it were shrunk to fit.

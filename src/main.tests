@@ -3,15 +3,10 @@ import file_details
 import server/scenarios {
   CommandResult, read_file, read_file_bytes, run_command, start_command, write_file,
 }
+import ./fixtures { beach, goose, halves, house, partial_seam, whiskers }
 import ./printout { Picture, Place, Printout }
 import ./units { draw_units }
 
-const beach: Str = embed "../examples/beach.txt"
-const goose: Str = embed "../examples/goose.txt"
-const halves: Str = embed "../examples/halves.txt"
-const house: Str = embed "../examples/house.txt"
-const partial_seam: Str = embed "../examples/partial-seam.txt"
-const whiskers: Str = embed "../examples/whiskers.txt"
 const goose_pattern: Str = embed "../test/goose.out"
 const house_pattern: Str = embed "../test/house.out"
 const whiskers_pattern: Str = embed "../test/whiskers.out"

@@ -1,5 +1,6 @@
 import ./block { Block, Length }
 import ./drawing
+import ./fixtures { house, pattern_of }
 import ./pattern { letter_of }
 import ./plan { Plan }
 import ./printout { Label, Picture, Place, Printout, Shape, is_near, tolerance_at, whole_pictures }
@@ -8,11 +9,9 @@ import ./search { find_plan }
 import ./units { draw_units }
 
 fn page_for(text: Str, finished_width: Inches, paper: Paper = :letter) -> Text {
-  block = drawing.parse(text)
-  Page.new(Pattern.new(block, find_plan(block).plan), finished_width, paper).html.into_text()
+  Page.new(pattern_of(drawing.parse(text)), finished_width, paper).html.into_text()
 }
 
-const house: Str = embed "../examples/house.txt"
 const flag = "block 4 2\n<red>: 0,0 1,0 0,2\nblue & white: 1,0 4,0 4,2 0,2"
 
 test "a pattern is mirrored, at its true size, with a quarter inch all round" {

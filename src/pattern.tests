@@ -1,5 +1,4 @@
-import ./fixtures { patches_of, points, segment }
-import ./search { find_plan }
+import ./fixtures { patches_of, pattern_of, points, segment }
 
 test letter_of {
   0   => "A"
@@ -18,7 +17,7 @@ test piece_name {
 test "patches, seams and joins are all mirrored" {
   outlines = ["0,0 1,0 1,1 0,1", "1,0 3,0 3,1 1,1", "0,1 1,1 1,4 0,4", "1,1 3,1 3,4 1,4"]
   block = Block.new(3, 4, patches_of(outlines))
-  pattern = Pattern.new(block, find_plan(block).plan)
+  pattern = pattern_of(block)
   expect pattern.sections[0].patches == [
     PatternPatch { label: "A1", name: "p0", corners: points("3,0 2,0 2,1 3,1"), seam: none },
     PatternPatch {

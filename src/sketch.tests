@@ -1,11 +1,9 @@
 import ./block { Block, Length }
-import ./fixtures { patches_of }
-import ./pattern { Pattern }
+import ./fixtures { patches_of, pattern_of }
 import ./samples { slashed_block }
-import ./search { find_plan }
 
 fn sketches_of(block: Block) -> List<Text> {
-  pattern = Pattern.new(block, find_plan(block).plan)
+  pattern = pattern_of(block)
   pattern.sections.map(section => draw(section, max(block.width, block.height)))
 }
 
@@ -48,7 +46,7 @@ test "strips past the ninth have both their digits" {
 // A sketch is indented by four, and a character is twice as tall as it's wide.
 fn expect_digits_inside(block: Block) {
   extent = max(block.width, block.height)
-  for section in Pattern.new(block, find_plan(block).plan).sections {
+  for section in pattern_of(block).sections {
     corners = section.patches.flat_map(patch => patch.corners)
     left = corners.map(corner => corner.x).min() else panic("it has corners")
     top = corners.map(corner => corner.y).min() else panic("it has corners")

@@ -2,17 +2,12 @@
 // section's whole picture. Lengths are inches.
 import ./block { Block, Length }
 import ./drawing
+import ./fixtures { halves, house, pattern_of, whiskers }
 import ./page { Inches, Page, TooManySheets }
-import ./pattern { Pattern }
 import ./printout {
   Cross, Label, Picture, Place, Printout, box_of, gap_between, outlines_in, whole_pictures,
 }
 import ./samples { slashed_block, with_strips }
-import ./search { find_plan }
-
-const halves: Str = embed "../examples/halves.txt"
-const house: Str = embed "../examples/house.txt"
-const whiskers: Str = embed "../examples/whiskers.txt"
 
 // This is far less than the ten-thousandth of an inch that a page can tell apart.
 const rounding = 1.0e-7
@@ -253,7 +248,7 @@ fn square_of(cross: Cross) -> List<Place> {
 }
 
 fn expect_true_sheets(block: Block, finished_width: Inches, paper: Paper) {
-  pattern = Pattern.new(block, find_plan(block).plan)
+  pattern = pattern_of(block)
   wholes = whole_pictures(pattern, finished_width)
   var grids = List<Grid>()
   for index, section in pattern.sections {
@@ -334,14 +329,13 @@ test "a picture of just 7.25 by 10 inches fits, and one that's any larger doesn'
   (width, height, finished_width, count) =
     each((669, 944, 6690, 1), (1, 1, 6691, 2), (1, 1, 6695, 2), (1, 3, 3147, 2))
   block = drawing.parse("block {width} {height}\na: 0,0 {width},0 {width},{height} 0,{height}")
-  saved = Page.new(Pattern.new(block, find_plan(block).plan), Inches.units(finished_width), :letter)
+  saved = Page.new(pattern_of(block), Inches.units(finished_width), :letter)
   expect Printout.new(saved.html.text()).sheets_of("A").size == count
 }
 
 test "the two halves of a 16-inch block each leave out the sheet in their empty corner" {
   block = drawing.parse(halves)
-  printout =
-    Printout.new(Page.new(Pattern.new(block, find_plan(block).plan), 16, :letter).html.text())
+  printout = Printout.new(Page.new(pattern_of(block), 16, :letter).html.text())
   expect printout.pictures[2..].map(picture => picture.caption[picture.caption.size - 1]) == [
     "Section A, sheet 1 of 5: row 1, column 1",
     "Section A, sheet 2 of 5: row 1, column 2",
@@ -359,7 +353,7 @@ test "the two halves of a 16-inch block each leave out the sheet in their empty 
 test "a sheet is printed as soon as an allowance reaches its corner" {
   // The corner of row 2, column 2 is a quarter inch from A's long side at 14.8364 inches.
   block = drawing.parse(halves)
-  pattern = Pattern.new(block, find_plan(block).plan)
+  pattern = pattern_of(block)
   expect Page.new(pattern, 14.836, :letter).tilings[0].sheets.size == 4
   expect Page.new(pattern, 14.837, :letter).tilings[0].sheets.size == 5
   expect_true_sheets(block, each(14.836, 14.837, 67.5), :letter)
@@ -367,7 +361,7 @@ test "a sheet is printed as soon as an allowance reaches its corner" {
 
 test "a sheet with only labels and pointers is printed" {
   block = with_strips(slashed_block(1, 1, 0), 100, 1)
-  saved = Page.new(Pattern.new(block, find_plan(block).plan), 1, :letter)
+  saved = Page.new(pattern_of(block), 1, :letter)
   expect Printout.new(saved.html.text()).sheets_of("A").any(sheet => sheet.shapes.is_empty())
   expect_true_sheets(block, 1, :letter)
 }
@@ -401,8 +395,7 @@ test "crosses keep clear of labels in a section of narrow strips" {
 
 test "the examples' crosses touch no seam or pointer" {
   block = drawing.parse(each(halves, house, whiskers))
-  saved =
-    Page.new(Pattern.new(block, find_plan(block).plan), Inches.units(500 * each(14..60)), :letter)
+  saved = Page.new(pattern_of(block), Inches.units(500 * each(14..60)), :letter)
   for sheet in Printout.new(saved.html.text()).pictures {
     for square in sheet.crosses.map(cross => square_of(cross)) {
       expect sheet.lines.all(line => gap_between(square, [line.from, line.to]) > 0.005)
