@@ -2,28 +2,14 @@
 import ./block { Block, Length }
 import ./drawing
 import ./fixtures { house, pattern_of, whiskers }
+import ./measuring { box_of, depth_in, gap_between, shrunk_label, six_points }
 import ./page { Inches }
-import ./printout {
-  Dot, Label, Line, Picture, Place, box_of, gap_between, outlines_in, tolerance_at, whole_pictures,
-}
+import ./printout { Dot, Line, Picture, Place, outlines_in, tolerance_at, whole_pictures }
 import ./samples { slashed_block, with_strips }
-
-const six_points = 6.0 / 72.0
 
 fn sections_of(block: Block, finished_width: Inches) -> List<Picture> {
   whole_pictures(pattern_of(block), finished_width)
 }
-
-// The label that a patch would have if it were shrunk to fit.
-fn shrunk_label(text: Str, outline: [Place]) -> Label {
-  x = outline.sum(corner => corner.x) / F64(outline.size)
-  y = outline.sum(corner => corner.y) / F64(outline.size)
-  size = min(depth_in(outline, Place { x, y }) * 2.5 / F64(text.size), 0.16)
-  Label { text, place: Place { x, y: y + 0.35 * size }, size }
-}
-
-// This is negative outside the outline.
-fn depth_in(outline: [Place], place: Place) -> F64 { -gap_between([place], outline) }
 
 fn expect_legible(picture: Picture) {
   outlines = outlines_in(picture)
@@ -49,10 +35,10 @@ fn expect_legible(picture: Picture) {
 }
 
 fn expect_outside(picture: Picture, index: Int) {
-  box = box_of(picture.labels[index])
+  box = box_of(picture.labels[index], :widest_ink)
   for outline in outlines_in(picture) { expect gap_between(box, outline) > 0.01 }
   for other, label in picture.labels {
-    if other != index { expect gap_between(box, box_of(label)) > 0.01 }
+    if other != index { expect gap_between(box, box_of(label, :widest_ink)) > 0.01 }
   }
 
   for corner in box {
@@ -65,7 +51,7 @@ fn expect_pointer(picture: Picture, index: Int, pointer: Line, dot: Dot) {
   expect pointer.is_dotted and pointer.width >= 0.005
 
   // It starts beside its own label, and no pointer runs through that.
-  box = box_of(picture.labels[index])
+  box = box_of(picture.labels[index], :widest_ink)
   expect gap_between([pointer.from], box) < 0.03
   for line in picture.lines {
     expect gap_between([line.from, line.to], box) > 0.0
@@ -127,7 +113,7 @@ fn expect_clear_pointers(picture: Picture) {
 fn room_beside(picture: Picture, pointer: Line) -> F64 {
   Line { from, to, .. } = pointer
   var room = F64.infinity()
-  for box in picture.labels.map(label => box_of(label)) {
+  for box in picture.labels.map(label => box_of(label, :widest_ink)) {
     if gap_between([from], box) > 0.03 { room = min(room, gap_between([from, to], box)) }
   }
 

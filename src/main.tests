@@ -4,6 +4,7 @@ import server/scenarios {
   CommandResult, read_file, read_file_bytes, run_command, start_command, write_file,
 }
 import ./fixtures { beach, goose, halves, house, partial_seam, whiskers }
+import ./measuring { depth_in, six_points }
 import ./printout { Picture, Place, Printout }
 import ./units { draw_units }
 
@@ -201,7 +202,7 @@ test "the whiskers' labels are all 6 points or more" with scenarios {
     expect run_command("--html empty", input: whiskers)
       == CommandResult { stdout: whiskers_pattern }
     section = Printout.new(read_file("empty") else panic("it was saved")).pictures[2]
-    expect section.labels.filter(label => label.size * 72.0 >= 6.0).map(label => label.text)
+    expect section.labels.filter(label => label.size >= six_points).map(label => label.text)
       == ["A1", "A2", "A3", "A4", "A5"]
   })
 }
@@ -343,7 +344,7 @@ test "--first takes any name that a patch can have" with scenarios {
 // Returns the corners of the patch that has this label inside it.
 fn patch_labeled(picture: Picture, text: Str) -> List<Place>? {
   at = (try picture.labels.first_where(label => label.text == text)).place
-  picture.shapes.first_where(shape => printout.gap_between(shape.corners, [at]) <= 0.0)?.corners
+  picture.shapes.first_where(shape => depth_in(shape.corners, at) >= 0.0)?.corners
 }
 
 test "the page gives the new order, and both its pictures use the new numbers" with scenarios {
@@ -460,7 +461,7 @@ test "a level border's front view is as wide as the paper, with all its labels" 
   border = draw_units(10, 1, (_, _) => :diamond)
   with_tool(() => {
     front = saved_page(border, "--width 20", level_diamonds_pattern).pictures[0]
-    expect front.labels.count(label => label.size * 72.0 >= 6.0) == 50
+    expect front.labels.count(label => label.size >= six_points) == 50
     expect size_of(front) == "7.25 by 1.23"
   })
 }

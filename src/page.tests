@@ -1,6 +1,7 @@
 import ./block { Block, Length }
 import ./drawing
 import ./fixtures { house, pattern_of }
+import ./measuring { box_of, depth_in, shrunk_label, six_points }
 import ./pattern { letter_of }
 import ./plan { Plan }
 import ./printout { Label, Picture, Place, Printout, Shape, is_near, tolerance_at, whole_pictures }
@@ -97,31 +98,9 @@ fn follows(shape: Shape, outline: [Place]) -> Bool {
   }
 }
 
-// The sign of each distance says which side of that line the place is on.
-fn side_distances(place: Place, outline: [Place]) -> List<F64> {
-  List.filled_by(outline.size, index => {
-    from = outline[index]
-    to = outline[(index + 1) % outline.size]
-    ((to.x - from.x) * (place.y - from.y) - (to.y - from.y) * (place.x - from.x))
-      / (to.x - from.x).hypot(to.y - from.y)
-  })
-}
-
-// The outline is convex, and may go round either way.
-fn is_within(place: Place, outline: [Place]) -> Bool {
-  distances = side_distances(place, outline)
-  tolerance = tolerance_at(outline.sum(corner => corner.x + corner.y))
-  distances.all(distance => distance >= -tolerance)
-    or distances.all(distance => distance <= tolerance)
-}
-
-// A capital or a digit is about 0.6 of its size wide, and 0.7 of it tall.
 fn fits_in(label: Label, outline: [Place]) -> Bool {
-  Place { x, y } = label.place
-  reach = 0.3 * label.size * F64(label.text.size)
-  [x - reach, x + reach].all(
-    end => [y, y - 0.7 * label.size].all(height => is_within(Place { x: end, y: height }, outline))
-  )
+  tolerance = tolerance_at(outline.sum(corner => corner.x + corner.y))
+  box_of(label, :usual_ink).all(corner => depth_in(outline, corner) >= -tolerance)
 }
 
 // The patches are the last shapes to be painted, so that nothing covers a sewing line.
@@ -164,20 +143,8 @@ fn expect_allowances(picture: Picture, outlines: [List<Place>]) {
   }
 }
 
-// A label's size goes by how far the middle of its patch is from the nearest side.
-fn label_size(text: Str, outline: [Place]) -> F64 {
-  middle = Place {
-    x: outline.sum(corner => corner.x) / F64(outline.size),
-    y: outline.sum(corner => corner.y) / F64(outline.size),
-  }
-
-  room =
-    side_distances(middle, outline).map(distance => distance.abs()).min() else panic("it has sides")
-  min(2.5 * room / F64(text.size), 0.16)
-}
-
 // A page gives a size to a ten-thousandth of an inch.
-fn is_legible(size: F64) -> Bool { (size * 10_000.0).round() / 10_000.0 * 72.0 >= 6.0 }
+fn is_legible(size: F64) -> Bool { (size * 10_000.0).round() / 10_000.0 >= six_points }
 
 // A patch on the front view, with the label that it would have, however small.
 data FrontPatch { section: Int, outline: List<Place>, label: Text, size: F64 }
@@ -189,7 +156,7 @@ fn front_patches(block: Block, plan: Plan, scale: F64) -> List<FrontPatch> {
   for index, section in plan.sections {
     for at, id in section.patches {
       label = "{letter_of(index)}{at + 1}"
-      size = label_size(label, outlines[id])
+      size = shrunk_label(label, outlines[id]).size
       patches.push(FrontPatch { section: index, outline: outlines[id], label, size })
     }
   }
@@ -208,7 +175,7 @@ fn line_for(letter: Str, block: Block, ids: [Size]) -> Text {
 
 fn expect_front_view(printout: Printout, block: Block, plan: Plan, paper: Paper) {
   picture = printout.pictures[0]
-  expect picture.labels.all(label => label.size * 72.0 >= 6.0)
+  expect picture.labels.all(label => label.size >= six_points)
 
   // It's three inches along its longer side, unless a label would be too small.
   usual_scale = 3.0 / F64(max(block.width, block.height))
@@ -249,7 +216,7 @@ fn expect_true_page(block: Block, finished_width: Inches) {
   pictures = whole_pictures(pattern, finished_width)
 
   scale = F64(finished_width.units) / 1000.0 / F64(block.width)
-  var all_labels = List<Text>(), orders = List<Text>()
+  var orders = List<Text>()
   for index, section in plan.sections {
     letter = pattern.sections[index].letter
     labels = List.filled_by(section.patches.size, at => "{letter}{at + 1}")
@@ -262,7 +229,6 @@ fn expect_true_page(block: Block, finished_width: Inches) {
     order =
       List.filled_by(labels.size, at => "{labels[at]} {block.patches[section.patches[at]].name}")
     orders.push("Sew in this order: {order.join(", ")}.")
-    all_labels.append(labels)
   }
 
   saved = Page.new(pattern, finished_width, :letter) catch TooManySheets(_) { return }

@@ -224,39 +224,3 @@ pub fn whole_pictures(pattern: Pattern, finished_width: Inches) -> List<Picture>
 pub fn outlines_in(picture: Picture) -> List<List<Place>> {
   picture.shapes.filter(shape => shape.line_color == "black").map(shape => shape.corners)
 }
-
-// In the widest common font, a digit is 0.64 of its size wide, and a W is 0.99.
-pub fn box_of(label: Label) -> List<Place> {
-  reach = label.size * label.text.bytes.sum(byte => if byte.is_digit() { 0.32 } else { 0.495 })
-  rise = 0.75 * label.size
-  [(-reach, -rise), (reach, -rise), (reach, 0.0), (-reach, 0.0)].map(((x, y)) => Place {
-    x: label.place.x + x,
-    y: label.place.y + y,
-  })
-}
-
-// Returns the distance between two convex shapes, which is negative if they overlap. A line has two
-// corners, and a spot has one. The widest gap runs along or across a line through two corners.
-pub fn gap_between(one: [Place], other: [Place]) -> F64 {
-  corners = one + other
-  var gaps: List<F64> = [gap_toward(1.0, 0.0, one, other)]
-  for index, from in corners {
-    for to in corners[..index] {
-      if to == from { continue }
-      gaps.push(gap_toward(to.x - from.x, to.y - from.y, one, other))
-      gaps.push(gap_toward(from.y - to.y, to.x - from.x, one, other))
-    }
-  }
-
-  range_of(gaps).1
-}
-
-fn gap_toward(across: F64, down: F64, one: [Place], other: [Place]) -> F64 {
-  (low, high) = range_of(one.map(corner => corner.x * across + corner.y * down))
-  (other_low, other_high) = range_of(other.map(corner => corner.x * across + corner.y * down))
-  max(low - other_high, other_low - high) / across.hypot(down)
-}
-
-fn range_of(numbers: [F64]) -> (F64, F64) {
-  (numbers.min() else panic("there are none"), numbers.max() else panic("there are none"))
-}

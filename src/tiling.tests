@@ -3,10 +3,9 @@
 import ./block { Block, Length }
 import ./drawing
 import ./fixtures { halves, house, pattern_of, whiskers }
+import ./measuring { box_of, gap_between }
 import ./page { Inches, Page, TooManySheets }
-import ./printout {
-  Cross, Label, Picture, Place, Printout, box_of, gap_between, outlines_in, whole_pictures,
-}
+import ./printout { Cross, Picture, Place, Printout, outlines_in, whole_pictures }
 import ./samples { slashed_block, with_strips }
 
 // This is far less than the ten-thousandth of an inch that a page can tell apart.
@@ -81,7 +80,7 @@ fn Grid.seen_in(self, cell: Cell, whole: Picture) -> Picture {
   Picture {
     ..whole,
     shapes: whole.shapes.filter(shape => @gap(cell, whole, shape.corners) < shape.line_width / 2.0),
-    labels: whole.labels.filter(label => @gap(cell, whole, room_for(label)) < 0.0),
+    labels: whole.labels.filter(label => @gap(cell, whole, box_of(label, :reserved)) < 0.0),
     lines: whole.lines.filter(line => @gap(cell, whole, [line.from, line.to]) < line.width / 2.0),
     dots: whole.dots.filter(dot => @gap(cell, whole, [dot.center]) < dot.radius),
   }
@@ -90,13 +89,6 @@ fn Grid.seen_in(self, cell: Cell, whole: Picture) -> Picture {
 fn Grid.gap(self, cell: Cell, whole: Picture, corners: [Place]) -> F64 {
   taped = corners.map(corner => @taped_place(whole, corner))
   gap_between(corners_of(cell.left, cell.top, cell.right, cell.bottom), taped) + rounding
-}
-
-// A label is given its size in height, and in width for a letter. A digit gets 0.65 of that.
-fn room_for(label: Label) -> List<Place> {
-  Label { text, place, size } = label
-  reach = size * text.bytes.sum(byte => if byte.is_digit() { 0.325 } else { 0.5 })
-  corners_of(place.x - reach, place.y - 0.85 * size, place.x + reach, place.y + 0.15 * size)
 }
 
 fn corners_of(left: F64, top: F64, right: F64, bottom: F64) -> List<Place> {
@@ -186,7 +178,9 @@ fn expect_crosses(whole: Picture, grid: Grid, sheets: [Picture]) {
       Place { x, y } = sheets[first].on_paper(cross.center)
       expect cross.arm < x < sheets[first].width - cross.arm
       expect cross.arm < y < sheets[first].height - cross.arm
-      expect sheets[first].labels.all(label => gap_between(square_of(cross), box_of(label)) > 0.0)
+      expect sheets[first].labels.all(
+        label => gap_between(square_of(cross), box_of(label, :widest_ink)) > 0.0
+      )
     }
   }
 
@@ -228,7 +222,7 @@ fn Grid.is_by_label(self, whole: Picture, x: F64, y: F64) -> Bool {
   whole.labels.any(
     label => gap_between(
       [Place { x, y }],
-      room_for(label).map(corner => @taped_place(whole, corner)),
+      box_of(label, :reserved).map(corner => @taped_place(whole, corner)),
     ) < 0.06
   )
 }
