@@ -1,29 +1,27 @@
 #!/bin/sh
 # Runs blocks through the built program, $PROGRAM, that each take it a few seconds, and that would
 # take minutes if the time grew with the cube of their size, or if each row took a full search.
-set -e
-
-square='function box(left, top, right, bottom) {
-  printf "p%d: %d,%d %d,%d %d,%d %d,%d\n", count++, left, top, right, top, right, bottom, left, bottom
-}'
+set -eu
+. "$(dirname "$0")/helpers.sh"
 
 # The limit is on processor time, so that a busy machine doesn't fail the test.
+run_with_limit() { (ulimit -t 100; exec "$PROGRAM" "$1" 2>&1); }
+
+# Takes a drawing, its exit code and the first line that it prints.
 expect_result() {
-  code=0
-  (ulimit -t 100; exec "$PROGRAM" "$1") > out 2>&1 || code=$?
-  result="$code $(head -n 1 out)"
-  [ "$result" = "$2 $3" ] || { echo "$1: expected '$2 $3', but got '$result'"; exit 1; }
+  expect_exit "$2" run_with_limit "$1"
+  expect_first_line out "$3"
 }
 
 # Any of 4,000 rows of bricks can be cut from the next.
-awk "$square"' BEGIN {
+draw 'BEGIN {
   print "block 3 4000"
   for (y = 0; y < 4000; y++) { box(0, y, 1 + y % 2, y + 1); box(1 + y % 2, y, 3, y + 1) }
 }' > bricks
 expect_result bricks 0 'Block 3 by 4000: 8,000 patches in 4,000 sections.'
 
 # One patch has 20,000 sides. Each of 2,000 cuts below it leaves 900 wedges to peel off it.
-awk "$square"' BEGIN {
+draw 'BEGIN {
   wedges = 900; top = 500000; bottom = top + 19100
   print "block", wedges, bottom + 2000
   for (y = bottom; y < bottom + 2000; y++) box(0, y, wedges, y + 1)

@@ -1,0 +1,29 @@
+# What the scripts in this folder share. It has no #! line, so that it isn't run as a test.
+
+# Runs a command, saves what it prints in the files out and err, and checks its exit code.
+expect_exit() {
+  expected_code=$1
+  shift
+  code=0
+  "$@" > out 2> err || code=$?
+  if [ "$code" != "$expected_code" ]; then
+    echo "$*: expected exit code $expected_code, but got $code: $(cat err)"
+    exit 1
+  fi
+}
+
+expect_text() {
+  grep -qF -- "$2" "$1" || { echo "expected '$2' in $1, but got: $(cat "$1")"; exit 1; }
+}
+
+expect_first_line() {
+  line=$(head -n 1 "$1")
+  [ "$line" = "$2" ] || { echo "expected $1 to begin with '$2', but got '$line'"; exit 1; }
+}
+
+# Runs an awk program that can call `box` to draw a rectangular patch. They're named p0, p1 and so on.
+draw() {
+  awk 'function box(left, top, right, bottom) {
+    printf "p%d: %d,%d %d,%d %d,%d %d,%d\n", count++, left, top, right, top, right, bottom, left, bottom
+  } '"$1"
+}
