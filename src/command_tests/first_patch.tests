@@ -6,6 +6,7 @@ import ../measuring { depth_in }
 import ../printout { Picture, Place }
 
 const right_sky_pattern: Str = embed "../../test/goose-right-sky.out"
+const dashed_sky_pattern: Str = embed "../../test/goose-dashed-sky.out"
 const roof_pattern: Str = embed "../../test/house-roof.out"
 const two_firsts_pattern: Str = embed "../../test/house-two-firsts.out"
 const cheek_pattern: Str = embed "../../test/whiskers-cheek.out"
@@ -38,6 +39,13 @@ test "--first takes any name that a patch can have" with scenarios {
   with_tool(() => {
     result = run_command("--first '{name}'", goose.replace("right sky", name))
     expect result.exit_code == 0 and result.stdout.contains("\nA1  {name}  ")
+  })
+}
+
+test "a name that begins with a dash can come before the drawing's file" with scenarios {
+  with_tool(() => {
+    write_file("dashed", goose.replace("right sky", "-sky"))
+    expect run_command("--first -sky dashed") == CommandResult { stdout: dashed_sky_pattern }
   })
 }
 

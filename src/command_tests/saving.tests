@@ -46,7 +46,7 @@ test "a bad width exits with 2, and a page that can't be saved with 3" with scen
 
 test "a page never replaces the drawing, and isn't saved for a block with no order" with scenarios {
   with_tool(() => {
-    expect run_command("goose --html ./goose")
+    expect run_command("goose --html {each("goose", "./goose")}")
       == CommandResult { exit_code: 2, stderr: "quilt: --html would overwrite the drawing\n" }
     expect run_command("--html goose", input: goose).exit_code == 2
     expect read_file("goose") == goose

@@ -1,8 +1,9 @@
 // Blocks that are too large to search in full, and the warning that they get.
-import server/scenarios { run_command }
+import server/scenarios { CommandResult, run_command }
 import ../main { bad_first, refusal_of, with_tool }
 import ../units { draw_units }
 
+const checkerboard_pattern: Str = embed "../../test/checkerboard.out"
 const warning = "quilt: the search stopped early, so fewer sections may be possible\n"
 
 fn long_border() -> Text {
@@ -31,6 +32,14 @@ test "a checkerboard gets the fewest sections, or a warning" with scenarios {
     result = run_command("", checkerboard())
     expect result.exit_code == 0
     expect result.stdout.contains("180 patches in 36 sections") or result.stderr == warning
+  })
+}
+
+test "a checkerboard keeps its pattern, though the search stops early" with scenarios {
+  set_time_limit(120s)
+  with_tool(() => {
+    expect run_command("", checkerboard())
+      == CommandResult { stdout: checkerboard_pattern, stderr: warning }
   })
 }
 
