@@ -2,7 +2,7 @@
 // order. The check works from the patches' outlines, and not from the borders that the search uses.
 import ./block { Block, PatchId }
 import ./geometry { Point, Segment, Spot }
-import ./polygon { Polygon }
+import ./polygon
 
 part proofs/plan, proofs/tangles
 
@@ -21,21 +21,8 @@ pub type Plan { pub readonly sections: List<Section>, pub readonly joins: List<J
 pub fn Plan.checked(block: Block, sections: [Section], joins: [Join]) -> Plan? {
   claim if result is some(plan) { plan.sections == sections and plan.joins == joins }
 
-  // Every patch is sewn in exactly once.
-  claim if result is not none {
-    patches_in(sections).size == block.patches.size
-      and every id in 0..block.patches.size { patches_in(sections).count_of(id) == 1 }
-  }
-
-  // Every step is one straight seam that's the whole border of its two pieces.
-  claim if result is not none {
-    (every section in sections { has_right_seams(block, section) })
-      and every join in joins { has_right_seam(block, sections, join) }
-  }
-
-  claim if result is not none { makes_one_piece(sections.size, joins) }
-
-  // The same rules, in terms that share no code with the check.
+  // Every patch is sewn in exactly once, every step is one straight seam that's the whole border of
+  // its two pieces, and the joins end in one piece. `is_sewable` shares no code with the check.
   claim if result is not none { is_sewable(block, sections, joins) }
 
   // A block's outlines go round each spot once between them. So this leaves each spot in one patch,
@@ -46,8 +33,8 @@ pub fn Plan.checked(block: Block, sections: [Section], joins: [Join]) -> Plan? {
 
   is_right = uses_each_once(patches_in(sections), block.patches.size)
     and makes_one_piece(sections.size, joins)
-    and sections.all(section => has_right_seams(block, section))
-    and joins.all(join => has_right_seam(block, sections, join))
+    and sections.all(section => can_sew_section(block, section))
+    and joins.all(join => can_sew_join(block, sections, join))
   if is_right { Plan { sections, joins } } else { none }
 }
 
@@ -138,6 +125,10 @@ fn patches_in(sections: [Section]) -> List<PatchId> {
 }
 
 fn uses_each_once(used: [PatchId], patch_count: Size) -> Bool {
+  claim if result {
+    used.size == patch_count and every id in 0..patch_count { used.count_of(id) == 1 }
+  }
+
   used.size == patch_count and every id in 0..patch_count { used.count(each => each == id) == 1 }
 }
 
@@ -162,7 +153,7 @@ fn is_made(done: [Join], start: Size, end: Size) -> Bool {
   end == start + 1 or done.any(join => join.start == start and join.end == end)
 }
 
-fn has_right_seams(block: Block, section: Section) -> Bool {
+fn can_sew_section(block: Block, section: Section) -> Bool {
   claim if result { is_one_paper(block, section) }
 
   every index, seam in section.seams {
@@ -170,7 +161,7 @@ fn has_right_seams(block: Block, section: Section) -> Bool {
   }
 }
 
-fn has_right_seam(block: Block, sections: [Section], join: Join) -> Bool {
+fn can_sew_join(block: Block, sections: [Section], join: Join) -> Bool {
   claim if result { is_straight_join(block, sections, join) }
 
   left = patches_in(sections[join.start..join.middle])
@@ -179,22 +170,6 @@ fn has_right_seam(block: Block, sections: [Section], join: Join) -> Bool {
 }
 
 fn is_whole_border(block: Block, left: [PatchId], right: [PatchId], seam: Segment) -> Bool {
-  // Nothing is left open: no corner of one piece touches an edge of the other away from the seam.
-  claim every left_id in left {
-    every right_id in right {
-      if result {
-        meet_only_on(seam, block.patches[left_id].outline, block.patches[right_id].outline)
-          and meet_only_on(seam, block.patches[right_id].outline, block.patches[left_id].outline)
-      }
-    }
-  } by {
-    opposite_sides_meet_on_seam(
-      seam,
-      block.patches[left_id].outline,
-      block.patches[right_id].outline,
-    )
-  }
-
   // The seam is the whole of the pieces' shared border, and no more than that.
   claim if result { is_seam_between(block, left, right, seam) } by {
     if result { pieces_meet_only_on(seam, block, left, right) }
@@ -273,16 +248,6 @@ spec fn has_edge(block: Block, piece: [PatchId], edge: Segment) -> Bool {
 spec fn reaches(block: Block, piece: [PatchId], spot: Spot) -> Bool {
   any id in piece {
     id < block.patches.size and block.patches[id].outline.passes_through(spot)
-  }
-}
-
-spec fn meet_only_on(seam: Segment, first: Polygon, second: Polygon) -> Bool {
-  every corner in first.corners {
-    every from in second.corners {
-      every to in second.corners {
-        if Segment { from, to }.has(corner) { seam.has(corner) }
-      }
-    }
   }
 }
 

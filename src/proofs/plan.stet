@@ -1,41 +1,6 @@
 // Why patches that lie on opposite sides of a seam can only meet on it.
 part of plan
 
-proof fn opposite_sides_meet_on_seam(seam: Segment, left: Polygon, right: Polygon) {
-  require every corner in left.corners { is_right_or_on(seam.reversed(), corner) }
-  require every corner in right.corners { is_right_or_on(seam, corner) }
-  claim meet_only_on(seam, left, right) and meet_only_on(seam, right, left)
-
-  prove every corner in left.corners {
-    every from in right.corners {
-      every to in right.corners {
-        if Segment { from, to }.has(corner) { seam.has(corner) }
-      }
-    }
-  } by {
-    corner_meets_edge(seam, seam.reversed(), Segment { from, to }, corner)
-  }
-
-  prove every corner in right.corners {
-    every from in left.corners {
-      every to in left.corners {
-        if Segment { from, to }.has(corner) { seam.has(corner) }
-      }
-    }
-  } by {
-    corner_meets_edge(seam.reversed(), seam, Segment { from, to }, corner)
-  }
-}
-
-proof fn corner_meets_edge(seam: Segment, opposite: Segment, edge: Segment, corner: Point) {
-  require opposite.from == seam.to, opposite.to == seam.from
-  require is_right_or_on(seam, edge.from), is_right_or_on(seam, edge.to)
-  require is_right_or_on(opposite, corner)
-  claim if edge.has(corner) { seam.has(corner) and opposite.has(corner) }
-
-  if edge.has(corner) { edge_stays_right_of(seam, edge, Spot.at(corner)) }
-}
-
 proof fn edge_stays_right_of(seam: Segment, edge: Segment, spot: Spot) {
   require is_right_or_on(seam, edge.from), is_right_or_on(seam, edge.to), spot.is_on(edge)
   claim spot.side(seam) > 0 or spot.is_on(seam)
