@@ -20,13 +20,7 @@ pub fn is_knot(block: Block, group: BitSet) -> Bool {
     if result { knot_needs_sections(block, group.list()) }
   }
 
-  contacts = contacts_by_patch(block)
-  ids = group.list()
-  prove every id in ids {
-    if id < contacts.size and is_hemmed_in(contacts[id], group) { has_two_lines(block, ids, id) }
-  }
-
-  ids.size > 0 and ids.all(id => is_hemmed_in(contacts[id], group))
+  group.list().size > 0 and are_hemmed_in(block, group, apart_from: none)
 }
 
 pub spec fn needs_sections(block: Block) -> Bool {
@@ -40,13 +34,7 @@ pub fn must_be_last(block: Block, group: BitSet, patch: PatchId) -> Bool {
     if result { last_is_never_first(block, group.list(), patch) }
   }
 
-  contacts = contacts_by_patch(block)
-  ids = group.list()
-  prove every id in ids {
-    if id < contacts.size and is_hemmed_in(contacts[id], group) { has_two_lines(block, ids, id) }
-  }
-
-  ids.any(id => id != patch) and ids.all(id => id == patch or is_hemmed_in(contacts[id], group))
+  group.list().any(id => id != patch) and are_hemmed_in(block, group, apart_from: patch)
 }
 
 // No order that sews all of the group on one paper begins with this patch.
@@ -56,6 +44,21 @@ pub spec fn is_never_first(block: Block, group: [PatchId], patch: PatchId) -> Bo
       section.patches[0] != patch
     }
   }
+}
+
+// A patch is hemmed in if it meets the rest of its group along more than one line.
+fn are_hemmed_in(block: Block, group: BitSet, apart_from: PatchId?) -> Bool {
+  claim if result {
+    every id in group.list() { apart_from == id or has_two_lines(block, group.list(), id) }
+  }
+
+  contacts = contacts_by_patch(block)
+  ids = group.list()
+  prove every id in ids {
+    if id < contacts.size and is_hemmed_in(contacts[id], group) { has_two_lines(block, ids, id) }
+  }
+
+  ids.all(id => apart_from == id or is_hemmed_in(contacts[id], group))
 }
 
 fn is_hemmed_in(contacts: [Contact], group: BitSet) -> Bool {
