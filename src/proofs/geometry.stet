@@ -95,14 +95,24 @@ pub proof fn covered_spot(seam: Segment, edge: Segment, spot: Spot) {
   require seam.covers(edge), spot.is_on(edge)
   claim spot.is_on(seam)
 
-  edge_stays_right(seam, edge, spot)
+  // The spot is on neither side of the seam's line, so it's on that line.
+  prove spot.side(seam) == 0 by {
+    edge_stays_right(seam, edge, spot)
+    edge_stays_right(seam.reversed(), edge, spot)
+  }
 
-  // Both ends of the edge are between the seam's, at the spot's scale too.
-  scaled_between(seam.from.x, edge.from.x, seam.to.x, spot.parts)
-  scaled_between(seam.from.y, edge.from.y, seam.to.y, spot.parts)  // its start's height
-  scaled_between(seam.from.x, edge.to.x, seam.to.x, spot.parts)
-  scaled_between(seam.from.y, edge.to.y, seam.to.y, spot.parts)  // its end's height
-  edge_stays_right(seam.reversed(), edge, spot)
+  // It's between the edge's ends, which are between the seam's. They have to be brought to the
+  // spot's scale before they can be compared with it.
+  prove is_between(seam.from.x * spot.parts, spot.x, seam.to.x * spot.parts) by {
+    scaled_between(seam.from.x, edge.from.x, seam.to.x, spot.parts)
+    scaled_between(seam.from.x, edge.to.x, seam.to.x, spot.parts)
+  }
+
+  // On an upright seam, only its height shows that the spot isn't past an end.
+  prove is_between(seam.from.y * spot.parts, spot.y, seam.to.y * spot.parts) by {
+    scaled_between(seam.from.y, edge.from.y, seam.to.y, spot.parts)
+    scaled_between(seam.from.y, edge.to.y, seam.to.y, spot.parts)
+  }
 }
 
 proof fn scaled_between(first: Int, middle: Int, last: Int, parts: Int) {
@@ -252,9 +262,11 @@ pub proof fn still_opposite(line: Segment, part: Segment, left: Point, right: Po
   claim (line.side_of(left) < 0 and line.side_of(right) > 0)
     or (line.side_of(left) > 0 and line.side_of(right) < 0)
 
-  // The two segments measure the same distances, in different units.
+  // The segments share a line, so they measure a point's distance from it in different units.
   sides_in_proportion(line, part, left)
-  sides_in_proportion(line, part, right)  // The units are the same on both sides.
+
+  // The same ratio converts the other point's distance, so both signs flip or neither does.
+  sides_in_proportion(line, part, right)
   is_upright = line.from.x == line.to.x
   scaled_signs_differ(
     if is_upright { line.to.y - line.from.y } else { line.to.x - line.from.x },
