@@ -4,8 +4,7 @@ import ./pattern { Pattern, PatternJoin, PatternPatch, PatternSection }
 import ./sketch
 import ./tiling { Tiling }
 
-// There's a tiling for each section if a page was saved, and otherwise there are none.
-pub fn text(pattern: Pattern, tilings: [Tiling]) -> Text {
+pub fn text(pattern: Pattern) -> Text {
   var parts: List<Text> = [
     "{summary(pattern)}\nThe patterns are mirrored. Points are squares across,down from the pattern's top left.\n",
   ]
@@ -13,9 +12,6 @@ pub fn text(pattern: Pattern, tilings: [Tiling]) -> Text {
   extent = max(pattern.width, pattern.height)
   for section in pattern.sections { parts.push(section_text(section, extent)) }
   if not pattern.joins.is_empty() { parts.push(joins_text(pattern.joins)) }
-  if tilings.any(tiling => tiling.is_turned or tiling.is_divided()) {
-    parts.push(sheets_text(pattern.sections, tilings))
-  }
 
   parts.join("\n")
 }
@@ -46,10 +42,13 @@ fn joins_text(joins: [PatternJoin]) -> Text {
   lines
 }
 
-fn sheets_text(sections: [PatternSection], tilings: [Tiling]) -> Text {
-  var lines = "Sheets to print\n"
+// This follows the text when a page is saved. There's a tiling for each section.
+pub fn sheet_list(pattern: Pattern, tilings: [Tiling]) -> Text {
+  if not tilings.any(tiling => tiling.is_turned or tiling.is_divided()) { return "" }
+
+  var lines = "\nSheets to print\n"
   for index, tiling in tilings {
-    lines.add("{sections[index].letter}: {tiling.sheets.size.with_noun("sheet", "sheets")}")
+    lines.add("{pattern.sections[index].letter}: {tiling.sheets.size.with_noun("sheet", "sheets")}")
     if tiling.is_divided() {
       lines.add(", {tiling.columns.size} across by {tiling.rows.size} down")
     }
