@@ -23,8 +23,7 @@
     section's letter, which patches it has, or the joining order.
 
 ## Other rules
-- A block is a rectangle, and its corners are whole numbers. A design that needs half squares is
-  drawn at twice the size.
+- A design that needs half squares is drawn at twice the size.
 - Sizes and coordinates go up to 1,000,000, which keeps the arithmetic exact.
 - Each patch has a different name. A name can't contain `:`, `#` or a control character.
 - A patch's corners may go round either way. Repeated points, and points in the middle of a side,
@@ -40,7 +39,7 @@
   `--first` that can't be used, the first section with too many sheets, and a refusal to overwrite.
 - A patch that can only go on after sections are joined, such as a border, is a section by itself.
 - Sections are lettered A to Z, and then AA, AB and so on.
-- Points in a pattern are mirrored. Points in a message about the drawing are as they were drawn.
+- Points in a message about the drawing are as they were drawn, and aren't mirrored.
 - When there's no order, nothing goes to standard output and no page is saved. The troublesome
   groups are those that are left when every possible straight line has been cut.
 - Each troublesome group comes with the seam that would cross the fewest of its patches if it ran
@@ -48,7 +47,7 @@
   that needs a corner off the grid, the message says how much to enlarge the drawing, or that no
   size would do.
 - A terminal sketch isn't at true size, and leaves out a number that doesn't fit in its patch.
-- `--width` defaults to 6, and has at most three decimal places.
+- `--width` has at most three decimal places.
 - A saved pattern is a file that begins with a page's first three lines, up to the title, byte for
   byte and with their line feeds.
 - `--html` refuses a file that it can't read, even an empty one. The file that holds the drawing has
