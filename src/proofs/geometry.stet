@@ -62,7 +62,6 @@ pub proof fn edge_stays_right(line: Segment, edge: Segment, spot: Spot) {
   Segment { from, to } = edge
   first = line.side_of(from) * spot.parts
   second = line.side_of(to) * spot.parts
-  prove first >= 0 and second >= 0
   if spot.is_at(from) or spot.is_at(to) { return }
   if from.x != to.x {
     weighted_mean(
@@ -101,33 +100,16 @@ pub proof fn covered_spot(seam: Segment, edge: Segment, spot: Spot) {
     edge_stays_right(seam.reversed(), edge, spot)
   }
 
-  // It's between the edge's ends, which are between the seam's. They have to be brought to the
-  // spot's scale before they can be compared with it.
-  prove is_between(seam.from.x * spot.parts, spot.x, seam.to.x * spot.parts) by {
-    scaled_between(seam.from.x, edge.from.x, seam.to.x, spot.parts)
-    scaled_between(seam.from.x, edge.to.x, seam.to.x, spot.parts)
-  }
+  // It also has to be within the seam. It's between the edge's ends, which are between the seam's.
+  prove is_between(seam.from.x * spot.parts, spot.x, seam.to.x * spot.parts)
 
   // On an upright seam, only its height shows that the spot isn't past an end.
-  prove is_between(seam.from.y * spot.parts, spot.y, seam.to.y * spot.parts) by {
-    scaled_between(seam.from.y, edge.from.y, seam.to.y, spot.parts)
-    scaled_between(seam.from.y, edge.to.y, seam.to.y, spot.parts)
-  }
-}
-
-proof fn scaled_between(first: Int, middle: Int, last: Int, parts: Int) {
-  require is_between(first, middle, last), parts > 0
-  claim is_between(first * parts, middle * parts, last * parts)
+  prove is_between(seam.from.y * spot.parts, spot.y, seam.to.y * spot.parts)
 }
 
 pub proof fn on_is_in_order(segment: Segment, spot: Spot) {
   require spot.is_on(segment)
   claim not spot.is_before(segment.ascending().from) and not spot.is_after(segment.ascending().to)
-}
-
-pub proof fn either_way(segment: Segment, spot: Spot) {
-  claim spot.side(segment.reversed()) == -spot.side(segment)
-  claim spot.is_on(segment.reversed()) == spot.is_on(segment)
 }
 
 pub spec fn are_in_line(first: Point, second: Point, third: Point) -> Bool {

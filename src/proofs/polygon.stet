@@ -50,11 +50,7 @@ proof fn outline_keeps_its_side(line: Segment, polygon: Polygon, spot: Spot) {
   if polygon.is_right_of(line) { geometry.edge_stays_right(line, edge, spot) }
   if polygon.is_left_of(line) {
     // `edge_stays_right` is only about the right of a line, so turn the line round to use it.
-    prove line.reversed().side_of(edge.from) >= 0 and line.reversed().side_of(edge.to) >= 0 by {
-      geometry.either_way(line, Spot.at(edge.from))
-      geometry.either_way(line, Spot.at(edge.to))
-    }
-
+    prove line.reversed().side_of(edge.from) >= 0 and line.reversed().side_of(edge.to) >= 0
     geometry.edge_stays_right(line.reversed(), edge, spot)
   }
 }
