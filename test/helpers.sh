@@ -21,7 +21,7 @@ expect_first_line() {
   [ "$line" = "$2" ] || { echo "expected $1 to begin with '$2', but got '$line'"; exit 1; }
 }
 
-# Runs an awk program that can call `box` to draw a rectangular patch. They're named p0, p1 and so on.
+# Runs an awk program that can call `box` to draw rectangular patches, named p0, p1 and so on.
 draw() {
   awk 'function box(left, top, right, bottom) {
     printf "p%d: %d,%d %d,%d %d,%d %d,%d\n", count++, left, top, right, top, right, bottom, left, bottom
